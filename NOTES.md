@@ -1,0 +1,21 @@
+# Notes
+
+## Open questions
+- **What are the real cell's measurements?** The spec gives no lengths, joint limits or speeds, so
+  the ones in README.md are made up. They have to match the product before customers rely on them.
+- **Who may connect?** The spec has no sign-in. Whoever can reach the port may take an arm that has
+  no caller.
+- **Should the cell outlive the server?** Nothing is saved. Each start has both arms at home and an
+  empty table.
+- **How long may a move wait?** The spec gives no limit, so it waits until the way is clear or its
+  caller withdraws it, even if the arm that's in the way has no caller.
+
+## Rules that must always hold
+1. The arms never touch. A move starts only when its swept area is clear of the other arm and its
+   reserved path.
+2. An elbow never flips during a straight move.
+3. Each part is on the table or in exactly one gripper. No part is lost or doubled.
+4. The arms never wait for each other forever. A move waits only while something is in its way, and
+   one that would leave both arms waiting is refused, with the reason.
+5. A move ends at the target that I gave, and no joint passes its limit on the way.
+6. Nobody else commands my arm.
