@@ -1,0 +1,3 @@
+// Where things are in the cell.
+
+pub type Side = left | right
