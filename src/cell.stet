@@ -1,4 +1,5 @@
 // The state that all callers share. Nothing here waits or reads the clock.
+import ./kinematics { Pose, Stance }
 import ./layout { Side }
 import ./refusal { Refusal }
 
@@ -16,3 +17,5 @@ pub fn Cell.join(edit self, side: Side) {
 }
 
 pub fn Cell.leave(edit self, side: Side) { @taken.swap_remove(side) }
+
+pub fn Cell.pose(self, side: Side) -> Pose { Stance.home(side).pose }

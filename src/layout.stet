@@ -1,3 +1,33 @@
-// Where things are in the cell.
+// Where things are in the cell, and how big they are. Lengths are in millimeters. The origin is the
+// middle of the table, with x to the right and y away from the viewer.
+import vectors { Vec2, vec2 }
 
-pub type Side = left | right
+pub const upper_arm_length = 300.0
+pub const forearm_length = 250.0
+
+pub const max_coordinate = 9_999  // This is far beyond what either arm can reach.
+pub type Coordinate = Int where -max_coordinate <= it <= max_coordinate
+pub data Point { x: Coordinate, y: Coordinate }
+
+pub Point is Shown {
+  fn text(self) -> Text { "{@x},{@y}" }
+}
+
+pub fn Point.vector(self) -> Vec2<F64> { vec2(F64(@x), F64(@y)) }
+
+// `position` has to be inside the cell.
+pub fn Point.nearest(position: Vec2<F64>) -> Point {
+  Point { x: nearest_coordinate(position.x), y: nearest_coordinate(position.y) }
+}
+
+fn nearest_coordinate(value: F64) -> Coordinate {
+  value.round().to_int(-max_coordinate, max_coordinate) else panic("it's outside the cell")
+}
+
+// The arms face each other, so the right one is the left one turned halfway around the origin.
+// `facing` is the sign of x in the direction that an arm faces. At `home`, an arm is out of the
+// other's reach.
+pub table Side | base: Point             | facing: F64 | home: Point {
+  left         | Point { x: -350, y: 0 } | 1.0         | Point { x: -350, y: 350 }
+  right        | Point { x: 350, y: 0 }  | -1.0        | Point { x: 350, y: -350 }
+}

@@ -67,3 +67,12 @@ test "a shutdown doesn't wait for an idle caller" with scenarios {
     expect checkpoint().at - since.at < 1000
   })
 }
+
+test "the arms start at home, and anyone may ask where they are" with scenarios {
+  with_server(() => {
+    expect ask("ann", "control left")
+      == "ok arm=left caller=yes at=-350,350 shoulder=134.415 elbow=-101.537"
+    expect ask("guest", "status right")
+      == "ok arm=right caller=no at=350,-350 shoulder=134.415 elbow=-101.537"
+  })
+}

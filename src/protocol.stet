@@ -1,7 +1,7 @@
 // Reads a line as a request.
 import ./layout { Side }
 
-pub type Request = control(Side) | quit
+pub type Request = control(Side) | status(Side) | quit
 
 pub type BadLine =
   | unknown_command
@@ -9,6 +9,7 @@ pub type BadLine =
 
 table usage_of(command: Str) -> Str? {
   "control" => "control left|right"
+  "status"  => "status left|right"
   "quit"    => "quit"
   else      => none
 }
@@ -22,6 +23,7 @@ pub fn parse(line: [u8]) -> Request {
 fn parse_words(words: [Str]) -> Request? {
   match words {
     ["control", side] => :control(try Side.from_name(side))
+    ["status", side] => :status(try Side.from_name(side))
     ["quit"] => :quit
     else => none
   }

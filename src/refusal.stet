@@ -1,6 +1,10 @@
 // Why the cell can refuse a command. A refused command changes nothing.
-import ./layout { Side }
+import ./layout { Point, Side }
 
 pub type Refusal =
   | arm_taken(Side)
   | has_arm(Side)  // The caller already commands this arm.
+  // These hold the target, or the point on a straight line, that the gripper can't be at.
+  | too_far(Point)
+  | too_close(Point)
+  | shoulder_limit(Point)

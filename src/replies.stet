@@ -1,5 +1,8 @@
 // Words the replies. Each is one line: fields for a program, and then, after ` -- `, any
 // explanation for a person.
+import ./cell { Cell }
+import ./kinematics { Angle }
+import ./layout { Point, Side }
 import ./protocol { BadLine }
 import ./refusal { Refusal }
 
@@ -14,5 +17,17 @@ pub fn refused(refusal: Refusal) -> Text {
   "refused " + match refusal {
     :arm_taken(side) => "arm_taken -- the {side.name} arm has another caller"
     :has_arm(side) => "has_arm -- you already command the {side.name} arm"
+    :too_far(point) => "too_far near={point} -- the arm can't stretch that far"
+    :too_close(point) => "too_close near={point} -- the arm can't fold that close to its base"
+    :shoulder_limit(point) => "shoulder_limit near={point} -- the shoulder can't turn that far"
   }
 }
+
+pub fn status(cell: Cell, side: Side) -> Text {
+  pose = cell.pose(side)
+  caller = if cell.has_caller(side) { "yes" } else { "no" }
+  "ok arm={side.name} caller={caller} at={Point.nearest(pose.skeleton(side).gripper)}"
+    + " shoulder={degrees(pose.shoulder)} elbow={degrees(pose.elbow)}"
+}
+
+fn degrees(angle: Angle) -> Text { (F64(angle) / 1000.0).to_fixed(3) }

@@ -63,13 +63,18 @@ fn answer(
       if control is some(held) { fail Refusal.has_arm(held.side) }
       control = take_control(side)
       connection.idle_timeout = forever  // A person may be typing. TCP keepalive drops a dead one.
-      "ok"
+      status(side)
     }
+    :status(side) => status(side)
     :quit => {
       control = none
       "ok"
     }
   }
+}
+
+fn status(side: Side) -> Text {
+  shared_state.read(SharedCell, cell => replies.status(cell, side))
 }
 
 // The listener calls this whenever a connection ends, unless handle_connection returned normally.
