@@ -8,3 +8,4 @@ pub type Refusal =
   | too_far(Point)
   | too_close(Point)
   | shoulder_limit(Point)
+  | elbow_flip(Point)

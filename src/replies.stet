@@ -20,6 +20,7 @@ pub fn refused(refusal: Refusal) -> Text {
     :too_far(point) => "too_far near={point} -- the arm can't stretch that far"
     :too_close(point) => "too_close near={point} -- the arm can't fold that close to its base"
     :shoulder_limit(point) => "shoulder_limit near={point} -- the shoulder can't turn that far"
+    :elbow_flip(point) => "elbow_flip near={point} -- the elbow would have to flip, so use move"
   }
 }
 
