@@ -1,0 +1,54 @@
+type Nearby = Int where -500 <= it <= 500
+
+fn bar(x1: F64, y1: F64, x2: F64, y2: F64) -> Area {
+  var area = Area.empty()
+  area.add_bar(vec2(x1, y1), vec2(x2, y2), 30.0)
+  area
+}
+
+test "bars that cross overlap where they cross" {
+  across = bar(0.0, 200.0, 200.0, 200.0)
+  upright = bar(100.0, 0.0, 100.0, 400.0)
+  expect across.overlaps(upright)
+  near = across.overlap_point(upright) else panic("they overlap")
+  expect (near.x - 100).abs() <= 30 and (near.y - 200).abs() <= 30
+}
+
+test "bars that lie side by side overlap only if they share a square" {
+  lower = bar(0.0, 0.0, 200.0, 0.0)
+  expect lower.overlaps(bar(0.0, 55.0, 200.0, 55.0))
+  expect not lower.overlaps(bar(0.0, 60.0, 200.0, 60.0))
+  expect lower.overlap_point(bar(0.0, 60.0, 200.0, 60.0)) is none
+}
+
+test "a bar's area is its rectangle and its two round ends" {
+  exact = 500.0 * 60.0 + 3.1416 * 30.0 * 30.0
+  expect bar(-150.0, -200.0, 150.0, 200.0).square_millimeters().is_near(exact, 300.0)
+}
+
+test "a bar has the squares that a scan of the whole grid finds" (
+  x1: Nearby,
+  y1: Nearby,
+  x2: Nearby,
+  y2: Nearby,
+) {
+  if (x1, y1) == (x2, y2) { return }
+  start = vec2(F64(x1), F64(y1))
+  end = vec2(F64(x2), F64(y2))
+  area = bar(start.x, start.y, end.x, end.y)
+  along = (end - start).normalize_or_zero()
+  for y in -600..600 by 5 {
+    for x in -950..950 by 5 {
+      center = vec2(F64(x) + 2.5, F64(y) + 2.5)
+      is_beside = along.dot(center - start) > 0.0 and along.dot(center - end) < 0.0
+      distance = if is_beside {
+        along.cross(center - start).abs()
+      } else {
+        min((center - start).length(), (center - end).length())
+      }
+
+      // A center that's on the very edge may be rounded either way.
+      if not distance.is_near(30.0, 1e-9) { expect area.has(center) == (distance < 30.0) }
+    }
+  }
+}
