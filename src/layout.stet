@@ -4,6 +4,7 @@ import vectors { Vec2, vec2 }
 
 pub const upper_arm_length = 300.0
 pub const forearm_length = 250.0
+pub const link_radius = 25.0  // How far an arm, with its gripper, extends from its center line.
 
 pub const max_coordinate = 9_999  // This is far beyond what either arm can reach.
 pub type Coordinate = Int where -max_coordinate <= it <= max_coordinate

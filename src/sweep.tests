@@ -1,0 +1,74 @@
+import random
+import vectors { Vec2, vec2 }
+import ./kinematics { Stance }
+import ./samples { any_path, point }
+
+// Returns points on the edge of an arm's body, which reaches 25 mm from its links' center lines.
+fn outline(side: Side, pose: Pose) -> List<Vec2<F64>> {
+  arm = pose.skeleton(side)
+  var points = List<Vec2<F64>>()
+  for (start, end) in [(arm.base, arm.elbow), (arm.elbow, arm.gripper)] {
+    along = (end - start).normalize_or_zero() * 25.0
+    across = vec2(-along.y, along.x)
+    for step in 0..=10 {
+      center = start.mix(end, F64(step) / 10.0)
+      points.extend([center + across, center - across])
+    }
+
+    for degrees in -75..=75 by 15 {
+      angle = F64(degrees).to_radians()
+      points.push(end + along * angle.cos() + across * angle.sin())
+    }
+  }
+
+  points
+}
+
+test "an arm stays inside its swept area at every moment" (
+  seed: Int,
+  side: Side,
+  is_straight: Bool,
+) {
+  var rng = random.new(seed)
+  move = Move.along(side, any_path(edit rng, side, is_straight))
+  duration = move.path.duration()
+  for step in 0..=997 {
+    expect outline(side, move.path.pose_at(duration * step / 997)).all(at => move.swept.has(at))
+  }
+
+  expect outline(side, move.path.to.pose).all(at => move.at_end.has(at))
+}
+
+test "a quarter turn of the shoulder sweeps little more than its quarter circle" {
+  from = Stance.at(:left, point(197, 0), :cw)
+  move = Move.along(:left, Path.by_joints(from, Stance.at(:left, point(-350, 547), :cw)))
+
+  // That's the quarter circle that the gripper's edge traces, and half an arm on each side of it.
+  exact = 3.1416 * 572.0 * 572.0 / 4.0 + 2.0 * 25.0 * 547.0
+  expect exact < move.swept.square_millimeters() < exact * 1.08
+  expect move.swept.has(vec2(50.0, 400.0)) and not move.swept.has(vec2(65.0, 415.0))
+}
+
+test "going back sweeps exactly the same area" (seed: Int, side: Side, is_straight: Bool) {
+  var rng = random.new(seed)
+  there = any_path(edit rng, side, is_straight)
+  back = if is_straight {
+    Path.straight(side, there.to, there.from.point)
+  } else {
+    Path.by_joints(there.to, there.from)
+  }
+
+  expect Move.along(side, there).swept == Move.along(side, back).swept
+}
+
+test "every pose fits on the grid, and none reaches an arm that's at home" {
+  (side, other) = each((Side.left, Side.right), (Side.right, Side.left))
+  var reach = Area.empty()
+  for shoulder in -150..=150 {
+    for elbow in -150..=150 by 10 {
+      draw_pose(edit reach, side, Pose { shoulder: shoulder * 1000, elbow: elbow * 1000 })
+    }
+  }
+
+  expect not reach.overlaps(footprint(other, Stance.home(other).pose))
+}
