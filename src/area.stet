@@ -53,6 +53,16 @@ pub fn Area.square_millimeters(self) -> F64 {
   F64(@squares.count(is_in => is_in)) * square_size * square_size
 }
 
+pub fn Area.add(edit self, other: Area) {
+  claim every square in 0..square_count {
+    @squares[square] == ((old @squares)[square] or other.squares[square])
+  }
+
+  for square in 0..square_count {
+    if other.squares[square] { @squares[square] = true }
+  }
+}
+
 // Adds each square whose center is within `radius` of the line from `start` to `end`, which have to
 // be different points.
 pub fn Area.add_bar(edit self, start: Vec2<F64>, end: Vec2<F64>, radius: F64) {

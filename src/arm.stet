@@ -1,0 +1,92 @@
+// One arm over time. It stands, waits for room to move, or follows a path.
+import ./area { Area, are_apart, covers }
+import ./kinematics { Pose, Stance, bends }
+import ./layout { Side }
+import ./plan { Goal, serves }
+import ./sweep { Move, footprint }
+
+pub type Activity =
+  | idle
+  | waiting(goal: Goal, options: List<Move>)
+  | moving(goal: Goal, move: Move, since: MonotonicTime)
+
+pub type Arm {
+  pub readonly stance: Stance,  // While the arm moves, this is where it set off from.
+  pub readonly reserved: Area,  // where it stands, and all that a move that has started will sweep
+  pub readonly activity: Activity,
+}
+  claim match @activity {
+    :idle => true
+    :waiting(goal, options) => options.size > 0
+      and every move in options { serves(move.path, @stance, goal) }
+    :moving(goal, move, _) => serves(move.path, @stance, goal) and covers(@reserved, move.swept)
+  }
+
+pub fn Arm.at_home(side: Side) -> Arm {
+  stance = Stance.home(side)
+  Arm { stance, reserved: footprint(side, stance.pose), activity: :idle }
+}
+
+// `now` can't be before the start of the arm's move.
+pub fn Arm.pose(self, now: MonotonicTime) -> Pose {
+  // Only a joint move ever takes the elbow off its side.
+  claim if @activity is not :moving(Goal { route: :joints(_), .. }, _, _) {
+    bends(result, @stance.bend)
+  }
+
+  if @activity is :moving(_, move, since) { move.path.pose_at(now - since) } else { @stance.pose }
+}
+
+pub fn Arm.arrival(self) -> MonotonicTime? {
+  if @activity is :moving(_, move, since) { since + move.path.duration() } else { none }
+}
+
+// An arm waits only while each of its options would run into `obstacle`.
+pub spec fn waits_only_for(arm: Arm, obstacle: Area) -> Bool {
+  if arm.activity is :waiting(_, options) {
+    every move in options { not are_apart(move.swept, obstacle) }
+  }
+}
+
+// Plans a move, which waits until `start_if_clear` starts it.
+pub fn Arm.aim(edit self, side: Side, goal: Goal) {
+  require @activity is :idle
+  claim @stance == old @stance and @reserved == old @reserved
+  claim if succeeds {
+    @activity is :waiting(aimed, _) and aimed == goal
+  } else {
+    @activity is :idle
+  }
+
+  @activity = :waiting(goal, plan.options(side, @stance, goal))
+}
+
+// If the arm is waiting, this starts the best of its options that's clear of `obstacle`.
+pub fn Arm.start_if_clear(edit self, obstacle: Area, now: MonotonicTime) {
+  claim waits_only_for(self, obstacle)
+  claim covers(@reserved, old @reserved)
+  claim if are_apart(old @reserved, obstacle) { are_apart(@reserved, obstacle) }
+
+  :waiting(goal, options) = @activity else return
+  move = options.first_where(option => not option.swept.overlaps(obstacle)) else return
+  @reserved.add(move.swept)
+  @activity = :moving(goal, copy move, now)
+}
+
+// Drops a move that's waiting. One that has started always runs to its end.
+pub fn Arm.withdraw(edit self) {
+  if @activity is :waiting(..) { @activity = :idle }
+}
+
+// Ends the arm's move, and gives up all of its path but the end.
+pub fn Arm.arrive(edit self) {
+  require @activity is :moving(..)
+  claim covers(old @reserved, @reserved)
+  claim if old @activity is :moving(goal, _, _) {
+    @stance.point == goal.target and if goal.route is :line { @stance.bend == old @stance.bend }
+  }
+
+  :moving(_, move, _) = replace(edit @activity, :idle) else panic("the arm isn't moving")
+  @stance = move.path.to
+  @reserved = move.at_end
+}
