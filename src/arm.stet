@@ -1,7 +1,7 @@
 // One arm over time. It stands, waits for room to move, or follows a path.
 import ./area { Area, are_apart, covers }
 import ./kinematics { Pose, Stance, bends }
-import ./layout { Side }
+import ./layout { Point, Side }
 import ./plan { Goal, serves }
 import ./sweep { Move, footprint }
 
@@ -37,6 +37,13 @@ pub fn Arm.pose(self, now: MonotonicTime) -> Pose {
   if @activity is :moving(_, move, since) { move.path.pose_at(now - since) } else { @stance.pose }
 }
 
+pub fn Arm.goal(self) -> Goal? {
+  match @activity {
+    :idle => none
+    :waiting(goal, _) | :moving(goal, _, _) => goal
+  }
+}
+
 pub fn Arm.arrival(self) -> MonotonicTime? {
   if @activity is :moving(_, move, since) { since + move.path.duration() } else { none }
 }
@@ -46,6 +53,14 @@ pub spec fn waits_only_for(arm: Arm, obstacle: Area) -> Bool {
   if arm.activity is :waiting(_, options) {
     every move in options { not are_apart(move.swept, obstacle) }
   }
+}
+
+// If the arm is waiting, this returns where its best option would run into `obstacle`.
+pub fn Arm.blocked_near(self, obstacle: Area) -> Point? {
+  claim (result is not none) == (@activity is :waiting(..))
+
+  :waiting(_, options) = @activity else return none
+  options[0].swept.overlap_point(obstacle) else panic("an arm is waiting for nothing")
 }
 
 // Plans a move, which waits until `start_if_clear` starts it.

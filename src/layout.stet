@@ -32,3 +32,7 @@ pub table Side | base: Point             | facing: F64 | home: Point {
   left         | Point { x: -350, y: 0 } | 1.0         | Point { x: -350, y: 350 }
   right        | Point { x: 350, y: 0 }  | -1.0        | Point { x: 350, y: -350 }
 }
+
+pub fn Side.other(self) -> Side {
+  if self is :left { :right } else { :left }
+}

@@ -9,3 +9,6 @@ pub type Refusal =
   | too_close(Point)
   | shoulder_limit(Point)
   | elbow_flip(Point)
+  | busy  // The arm is moving, or waiting to.
+  // The other arm is in the way at `near`, and is itself waiting to go to `wanted`.
+  | deadlock(other: Side, near: Point, wanted: Point)

@@ -21,6 +21,10 @@ pub fn refused(refusal: Refusal) -> Text {
     :too_close(point) => "too_close near={point} -- the arm can't fold that close to its base"
     :shoulder_limit(point) => "shoulder_limit near={point} -- the shoulder can't turn that far"
     :elbow_flip(point) => "elbow_flip near={point} -- the elbow would have to flip, so use move"
+    :busy => "busy -- the arm hasn't finished its move"
+    :deadlock(other, near, wanted) => "deadlock blocked_by={other.name} near={near} -- the"
+      + " {other.name} arm is in the way, and is itself waiting for this arm so that it can go to"
+      + " {wanted}, so move out of its way first"
   }
 }
 

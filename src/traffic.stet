@@ -1,0 +1,77 @@
+// Keeps the two arms out of each other's way.
+//
+// No timer runs. `advance` replays the arrivals up to a given time, and starts a waiting move at
+// the very moment that its way cleared, so the outcome doesn't depend on when it's called.
+import ./area { are_apart }
+import ./arm { Arm, waits_only_for }
+import ./kinematics { Pose }
+import ./layout { Point, Side }
+import ./plan { Goal }
+import ./refusal { Refusal }
+
+pub type Traffic {
+  pub readonly left: Arm,
+  pub readonly right: Arm,
+  pub readonly now: MonotonicTime,
+}
+  claim are_apart(@left.reserved, @right.reserved)
+  claim waits_only_for(@left, @right.reserved) and waits_only_for(@right, @left.reserved)
+  claim not (@left.activity is :waiting(..) and @right.activity is :waiting(..))
+
+pub fn Traffic.new(now: MonotonicTime) -> Traffic {
+  left = Arm.at_home(:left)
+  right = Arm.at_home(:right)
+  if left.reserved.overlaps(right.reserved) { panic("the arms' homes overlap") }
+  Traffic { left, right, now }
+}
+
+pub fn Traffic.arm(self, side: Side) -> read Arm {
+  if side is :left { @left } else { @right }
+}
+
+pub fn Traffic.pose(self, side: Side) -> Pose { @arm(side).pose(@now) }
+
+// Returns the next time at which something changes by itself.
+pub fn Traffic.next_arrival(self) -> MonotonicTime? {
+  Side.all.filter_map(side => @arm(side).arrival()).min()
+}
+
+pub fn Traffic.advance(edit self, now: MonotonicTime) {
+  require now >= @now
+
+  // An arrival can start the other arm's move, and that may be over by now too.
+  arrive_if_due(edit @left, edit @right, now)
+  arrive_if_due(edit @right, edit @left, now)
+  arrive_if_due(edit @left, edit @right, now)
+  @now = now
+}
+
+fn arrive_if_due(edit arm: Arm, edit other: Arm, now: MonotonicTime) {
+  arrival = arm.arrival() else return
+  if arrival > now { return }
+  arm.arrive()
+  other.start_if_clear(arm.reserved, arrival)
+}
+
+// Starts a move, or leaves it waiting for the other arm, or refuses it.
+pub fn Traffic.request(edit self, side: Side, goal: Goal) {
+  claim if fails { identical(self, old self) }
+  claim identical(@arm(side.other()), (old self).arm(side.other()))
+  claim @arm(side).stance == (old self).arm(side).stance
+  claim if succeeds { @arm(side).goal() == goal }
+
+  other = @arm(side.other())
+  var arm = copy @arm(side)
+  if arm.activity is not :idle { fail Refusal.busy }
+  arm.aim(side, goal)
+  arm.start_if_clear(other.reserved, @now)
+  if arm.blocked_near(other.reserved) is some(near) and other.activity is :waiting(wanted, _) {
+    fail Refusal.deadlock(side.other(), near, wanted.target)
+  }
+
+  if side is :left { @left = arm } else { @right = arm }
+}
+
+pub fn Traffic.withdraw(edit self, side: Side) {
+  if side is :left { @left.withdraw() } else { @right.withdraw() }
+}

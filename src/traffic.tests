@@ -1,0 +1,154 @@
+import random
+import vectors { Vec2 }
+import ./kinematics { Skeleton, home_bend }
+import ./plan { Route }
+import ./samples { point }
+
+fn at_start() -> Traffic { Traffic.new(Clock.monotonic()) }
+
+fn Traffic.go(edit self, side: Side, x: Int, y: Int) {
+  @request(side, Goal { target: point(x, y), route: :joints(none) })
+}
+
+fn Traffic.go_home(edit self, side: Side) {
+  @request(side, Goal { target: side.home, route: :joints(home_bend) })
+}
+
+fn Traffic.pass(edit self, time: Duration) { @advance(@now + time) }
+
+// The left arm stands in the middle of the table, and the right arm waits to go there.
+fn with_right_waiting() -> Traffic {
+  var traffic = at_start()
+  traffic.go(:left, 0, 0)
+  traffic.pass(1s)
+  traffic.go(:right, 0, 0)
+  traffic
+}
+
+test "arms whose sweeps don't overlap move at the same time" {
+  var traffic = at_start()
+  traffic.go(:left, -100, 0)
+  traffic.go(:right, 100, 0)
+  expect traffic.left.activity is :moving(..) and traffic.right.activity is :moving(..)
+  expect traffic.go(:left, -100, 100) fails :busy
+}
+
+test "a move waits for a path that's reserved, though the other arm isn't there yet" {
+  var traffic = at_start()
+  traffic.go(:left, 0, 0)
+  traffic.go(:right, 0, 0)
+  expect traffic.right.activity is :waiting(..)
+  expect traffic.go(:right, 300, 300) fails :busy
+}
+
+test "a waiting move starts at the moment that the other arm arrives clear of it" {
+  var traffic = with_right_waiting()
+  traffic.pass(1h)
+  expect traffic.right.activity is :waiting(..) and traffic.next_arrival() is none
+
+  traffic.go_home(:left)
+  cleared = traffic.now + 1s
+  traffic.pass(999ms)
+  expect traffic.right.activity is :waiting(..) and traffic.next_arrival() == cleared
+  traffic.pass(501ms)
+  expect traffic.right.activity is :moving(_, _, since) and since == cleared
+}
+
+test "one long step of time sees both the arrival and the move that it let start" {
+  (first, second) = each((Side.left, Side.right), (Side.right, Side.left))
+  var traffic = at_start()
+  traffic.go(first, 0, 0)
+  traffic.pass(1s)
+  traffic.go(second, 0, 0)
+  traffic.go_home(first)
+  traffic.pass(2s)
+  expect traffic.arm(second).activity is :idle and traffic.arm(second).stance.point == point(0, 0)
+}
+
+test "a move that would leave both arms waiting is refused" {
+  var traffic = at_start()
+  traffic.go(:left, -100, 0)
+  traffic.go(:right, 100, 0)
+  traffic.pass(5s)
+  traffic.go(:right, -100, 0)
+  expect traffic.go(:left, 100, 0) fails :deadlock(:right, _, Point { x: -100, y: 0 })
+
+  traffic.withdraw(:right)
+  traffic.go(:left, 100, 0)
+  expect traffic.left.activity is :waiting(..)
+}
+
+// The rest measures the arms themselves, and knows nothing of grids or reservations.
+fn distance_to_link(at: Vec2<F64>, start: Vec2<F64>, end: Vec2<F64>) -> F64 {
+  span = end - start
+  if span.dot(at - start) <= 0.0 { return (at - start).length() }
+  if span.dot(at - end) >= 0.0 { return (at - end).length() }
+  span.cross(at - start).abs() / span.length()
+}
+
+// Returns the distance between the center lines. It's under 50 mm if the arms touch.
+fn gap(a: Skeleton, b: Skeleton) -> F64 {
+  var least = F64.infinity()
+  for (a1, a2) in [(a.base, a.elbow), (a.elbow, a.gripper)] {
+    for (b1, b2) in [(b.base, b.elbow), (b.elbow, b.gripper)] {
+      if (a2 - a1).cross(b1 - a1) * (a2 - a1).cross(b2 - a1) < 0.0
+          and (b2 - b1).cross(a1 - b1) * (b2 - b1).cross(a2 - b1) < 0.0 {
+        return 0.0
+      }
+
+      least = min(least, min(distance_to_link(a1, b1, b2), distance_to_link(a2, b1, b2)))
+      least = min(least, min(distance_to_link(b1, a1, a2), distance_to_link(b2, a1, a2)))
+    }
+  }
+
+  least
+}
+
+fn Traffic.gap(self) -> F64 {
+  gap(@pose(:left).skeleton(:left), @pose(:right).skeleton(:right))
+}
+
+// Gives a command that's likely to get in the other arm's way.
+fn Traffic.jostle(edit self, edit rng: random.Rng) {
+  side: Side = if rng.below(2) == 0 { :left } else { :right }
+  route: Route = if rng.below(2) == 0 { :line } else { :joints(none) }
+  if rng.below(4) == 0 { @withdraw(side) }
+  target = point(rng.below(501) - 250, rng.below(801) - 400)
+  @request(side, Goal { target, route }) catch _ {}
+}
+
+test "whatever they're told, the arms never touch or jump" (seed: Int) {
+  var rng = random.new(seed), traffic = at_start()
+  for _ in 0..20 {
+    traffic.jostle(edit rng)
+    for _ in 0..rng.below(300) {
+      before = Side.all.map(side => traffic.pose(side))
+      traffic.pass(5ms)
+      expect traffic.gap() > 50.0
+      for index, side in Side.all {
+        expect (traffic.pose(side).shoulder - before[index].shoulder).abs() <= 451
+        expect (traffic.pose(side).elbow - before[index].elbow).abs() <= 451
+      }
+    }
+  }
+}
+
+test "a move waits for a standing arm only if it would come within 13 mm of it" (seed: Int) {
+  var rng = random.new(seed), traffic = at_start()
+  for _ in 0..20 {
+    traffic.jostle(edit rng)
+    traffic.pass(1m)
+    for side in Side.all {
+      :waiting(_, options) = traffic.arm(side).activity else continue
+      standing = traffic.pose(side.other()).skeleton(side.other())
+      for move in options {
+        duration = move.path.duration()
+        gaps = List.filled_by(2001, step => {
+          gap(move.path.pose_at(duration * step / 2000).skeleton(side), standing)
+        })
+
+        expect gaps.any(each => each < 63.0)
+      }
+    }
+  }
+}
