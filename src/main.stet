@@ -17,7 +17,7 @@ data Options is cli.Cli {
 // The exit code is 2 for a bad option, and 1 for any other failure.
 fn main() {
   Options { listen: address } = cli.read<Options>("robot-cell")
-  with SharedCell = shared_state.new(Cell.new()) {
+  with SharedCell = shared_state.new(Cell.new(Clock.monotonic())) {
     has_listened = listener.serve(
       address.host,
       address.port,

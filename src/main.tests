@@ -1,7 +1,7 @@
 // These tests run the real main on a simulated network and clock, so a wait takes no time and a
 // race can be repeated.
 import tasks
-import server/scenarios { checkpoint, close, send_sigterm, wait, write_bytes }
+import server/scenarios { checkpoint, close, send_sigterm, wait, write_bytes, write_bytes_until }
 
 fn with_server(scenario: fn()) {
   scenarios.run(main, settings: ["--listen", "127.0.0.1:8090"], scenario)
@@ -71,8 +71,183 @@ test "a shutdown doesn't wait for an idle caller" with scenarios {
 test "the arms start at home, and anyone may ask where they are" with scenarios {
   with_server(() => {
     expect ask("ann", "control left")
-      == "ok arm=left caller=yes at=-350,350 shoulder=134.415 elbow=-101.537"
+      == "ok arm=left state=idle at=-350,350 shoulder=134.415 elbow=-101.537 caller=yes"
     expect ask("guest", "status right")
-      == "ok arm=right caller=no at=350,-350 shoulder=134.415 elbow=-101.537"
+      == "ok arm=right state=idle at=350,-350 shoulder=134.415 elbow=-101.537 caller=no"
+  })
+}
+
+// Each of the connections "left" and "right" commands the arm of that name.
+fn with_both_arms(scenario: fn()) {
+  with_server(() => {
+    for side in ["left", "right"] { expect ask(side, "control {side}").starts_with("ok") }
+    scenario()
+  })
+}
+
+// Returns just the named fields of a reply, or all of it if it lacks one.
+fn fields(reply: Str, names: Str) -> Text {
+  var found = List<Text>()
+  for name in names.words() {
+    found.push(reply.words().first_where(word => word.starts_with("{name}=")) else return reply)
+  }
+
+  found.join(" ")
+}
+
+fn state_of(side: Str) -> Text { fields(ask("guest", "status {side}"), "state at") }
+
+// Sends several lines at once, and returns their replies. The server takes no time between them,
+// so only their waits move its clock.
+fn run_program(connection: Str, lines: [Str]) -> List<Text> {
+  reply = write_bytes_until(connection, lines.join("\n") + "\n", 1m, so_far => {
+    so_far.bytes().count(byte => byte == '\n') == lines.size
+  })
+
+  reply.bytes().utf8_lossy().lines().map(line => "{line}")
+}
+
+test "an arm moves in real time, and says where it is on the way" with scenarios {
+  with_both_arms(() => {
+    replies = run_program("left", ["move 0 0", "wait 500", "wait", "line 0 250", "wait 400"])
+    expect replies[0]
+      == "ok arm=left state=moving at=-350,350 shoulder=134.415"
+        + " elbow=-101.537 caller=yes to=0,0 bend=cw swept_mm2=149975 remaining_ms=1000"
+    expect fields(replies[1], "at remaining_ms") == "at=-103,247 remaining_ms=500"
+    expect fields(replies[2], "state at") == "state=idle at=0,0"
+    expect fields(replies[3], "bend remaining_ms") == "bend=cw remaining_ms=1000"
+    expect fields(replies[4], "at remaining_ms") == "at=0,100 remaining_ms=600"
+    expect ask("left", each("home", "cancel")) == "refused busy -- the arm hasn't finished its move"
+  })
+}
+
+test "only an arm's caller can move it" with scenarios {
+  with_both_arms(() => {
+    expect ask("guest", each("move 0 0", "line 0 0", "home", "cancel", "wait"))
+      == "refused no_arm -- take an arm first, with: control left|right"
+  })
+}
+
+test "a move that can't be made is refused with the reason" with scenarios {
+  with_both_arms(() => {
+    expect ask("left", "move 300 0")
+      == "refused too_far near=300,0 -- the arm can't stretch that far"
+    expect ask("left", "line -350 -350").starts_with("refused too_close near=-350,150 -- ")
+    expect ask("left", "move -890 0").starts_with("refused shoulder_limit near=-890,0 -- ")
+    expect ask("left", "line -700 100").starts_with("refused elbow_flip near=-700,100 -- ")
+    expect state_of("left") == "state=idle at=-350,350"
+    expect fields(ask("left", "move -700 100"), "state bend") == "state=moving bend=ccw"
+  })
+}
+
+test "a blocked move says what it's waiting for, and starts by itself" with scenarios {
+  with_both_arms(() => {
+    _ = ask("left", "move 0 0")
+    reply = ask("right", "move 0 0")
+    expect fields(reply, "state to blocked_by") == "state=waiting to=0,0 blocked_by=left"
+    expect reply.ends_with("cause=path -- the left arm has reserved that space for its move to 0,0")
+    wait(1s)
+    expect ask("right", "status right")
+      .ends_with("cause=arm -- the left arm is standing in the way")
+
+    _ = ask("left", "home")
+    wait(2s)
+    expect state_of("right") == "state=idle at=0,0"
+  })
+}
+
+test "arms that block each other get an explanation, and a way out" with scenarios {
+  with_both_arms(() => {
+    _ = ask("left", "move -100 0")
+    _ = ask("right", "move 100 0")
+    wait(2s)
+    expect fields(ask("right", "move -100 0"), "state") == "state=waiting"
+    expect ask("left", "move 100 0")
+      == "refused deadlock blocked_by=right near=123,-3 -- the right"
+        + " arm is in the way, and is itself waiting for this arm so that it can go to -100,0, so move"
+        + " out of its way first"
+
+    _ = ask("left", "home")
+    wait(5s)
+    expect state_of("right") == "state=idle at=-100,0"
+  })
+}
+
+test "a waiting move is dropped if its caller cancels it or leaves" with scenarios {
+  with_both_arms(() => {
+    _ = ask("left", "move 0 0")
+    _ = ask("right", "move 0 0")
+    if each(true, false) { _ = ask("right", "cancel") } else { close("right") }
+    wait(1s)
+    _ = ask("left", "home")
+    wait(5s)
+    expect state_of("right") == "state=idle at=350,-350"
+  })
+}
+
+test "a move that has started is finished though its caller leaves" with scenarios {
+  with_both_arms(() => {
+    _ = ask("left", "move 0 0")
+    close("left")
+    wait(1s)
+    expect state_of("left") == "state=idle at=0,0"
+    expect ask("right", "move 0 0").ends_with("in the way, and has no caller to move it")
+  })
+}
+
+test "of arms that head for one place at once, one goes and one waits" with scenarios {
+  with_both_arms(() => {
+    replies = simulate(only: [], () => tasks.map(["left", "right"], side => ask(side, "move 0 0")))
+    expect replies.map(reply => fields(reply, "state")).sorted()
+      == ["state=moving", "state=waiting"]
+  })
+}
+
+fn remaining_ms(reply: Str) -> Int {
+  fields(reply, "remaining_ms").trim_prefix("remaining_ms=").to_int() else panic("it isn't moving")
+}
+
+test "wait replies at the moment that the move ends" with scenarios {
+  with_both_arms(() => {
+    _ = ask("right", "line 100 -350")  // This longer move is the stopwatch.
+    replies = run_program("left", ["status right", "wait", "line -350 320", "wait", "status right"])
+    expect fields(replies[1], "state at") == "state=idle at=-350,350"
+    expect fields(replies[3], "state at") == "state=idle at=-350,320"
+    expect remaining_ms(replies[0]) - remaining_ms(replies[4]) == 120
+  })
+}
+
+test "wait lasts through a blockage, unless it's given a limit" with scenarios {
+  with_both_arms(() => {
+    _ = ask("left", "move 0 0")
+    _ = ask("right", "move 0 0")
+    expect fields(ask("right", each("wait 0", "wait 900")), "state") == "state=waiting"
+
+    expect ask("right", each("wait", "wait 9000000000000000000")) == ""
+    wait(2m)
+    _ = ask("left", "home")
+    expect send("right", "") == ""
+    expect fields(send("right", ""), "state at") == "state=idle at=0,0"
+  })
+}
+
+test "a caller that hangs up in a wait frees its arm, and its move is dropped" with scenarios {
+  with_both_arms(() => {
+    _ = ask("left", "move 0 0")
+    _ = send("right", "move 0 0\nwait\nmove 300 -300\n")
+    close("right")
+    expect fields(ask("ann", "control right"), "state at") == "state=idle at=350,-350"
+  })
+}
+
+test "a shutdown ends a wait" with scenarios {
+  with_both_arms(() => {
+    _ = ask("left", "move 0 0")
+    _ = send("right", "move 0 0\nwait\n")
+    since = checkpoint()
+    send_sigterm()
+    expect since.exit_codes() == [0]
+    expect checkpoint().at - since.at < 1000
+    expect send("right", "") == "refused stopping -- the server is shutting down"
   })
 }

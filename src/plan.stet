@@ -1,5 +1,5 @@
 // Turns what a caller asks for into the moves that would do it.
-import ./kinematics { Bend, Stance }
+import ./kinematics { Bend, Stance, home_bend }
 import ./layout { Point, Side }
 import ./path { Path }
 import ./sweep { Move }
@@ -9,6 +9,8 @@ pub type Route =
   | line
 
 pub data Goal { target: Point, route: Route }
+
+pub fn Goal.home(side: Side) -> Goal { Goal { target: side.home, route: :joints(home_bend) } }
 
 pub spec fn serves(path: Path, from: Stance, goal: Goal) -> Bool {
   path.from == from and path.to.point == goal.target and match goal.route {

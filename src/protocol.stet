@@ -1,17 +1,26 @@
 // Reads a line as a request.
-import ./layout { Side }
+import ./cell { Command }
+import ./kinematics { Bend }
+import ./layout { Coordinate, Point, Side, max_coordinate }
+import ./plan { Goal, Route }
 
-pub type Request = control(Side) | status(Side) | quit
+pub type Request = control(Side) | status(Side) | command(Command) | wait(Duration) | quit
 
 pub type BadLine =
   | unknown_command
   | usage(Text)  // The command is known, and this is the form that it should have had.
 
-table usage_of(command: Str) -> Str? {
-  "control" => "control left|right"
-  "status"  => "status left|right"
-  "quit"    => "quit"
-  else      => none
+const coordinates = "X and Y are whole millimeters from -{max_coordinate} to {max_coordinate}"
+
+fn usage_of(command: Str) -> Text? {
+  match command {
+    "control" | "status" => "{command} left|right"
+    "move" => "move X Y [cw|ccw], where {coordinates}"
+    "line" => "line X Y, where {coordinates}"
+    "wait" => "wait [MILLISECONDS]"
+    "home" | "cancel" | "quit" => "{command}"
+    else => none
+  }
 }
 
 pub fn parse(line: [u8]) -> Request {
@@ -24,7 +33,22 @@ fn parse_words(words: [Str]) -> Request? {
   match words {
     ["control", side] => :control(try Side.from_name(side))
     ["status", side] => :status(try Side.from_name(side))
+    ["move", x, y] => parse_move(x, y, :joints(none))
+    ["move", x, y, bend] => parse_move(x, y, :joints(try Bend.from_name(bend)))
+    ["line", x, y] => parse_move(x, y, :line)
+    ["home"] => :command(:home)
+    ["cancel"] => :command(:cancel)
+    ["wait"] => :wait(forever)
+    ["wait", limit] => :wait(Duration.from_ms(try limit.parse_digits(10)))
     ["quit"] => :quit
     else => none
   }
+}
+
+fn parse_move(x: Str, y: Str, route: Route) -> Request? {
+  :command(:move(Goal { target: try parse_point(x, y), route }))
+}
+
+fn parse_point(x: Str, y: Str) -> Point? {
+  Point { x: try Coordinate.of(try x.to_int()), y: try Coordinate.of(try y.to_int()) }
 }

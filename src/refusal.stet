@@ -4,6 +4,7 @@ import ./layout { Point, Side }
 pub type Refusal =
   | arm_taken(Side)
   | has_arm(Side)  // The caller already commands this arm.
+  | no_arm         // The caller doesn't command an arm.
   // These hold the target, or the point on a straight line, that the gripper can't be at.
   | too_far(Point)
   | too_close(Point)

@@ -5,6 +5,7 @@ import ./kinematics { Angle }
 import ./layout { Point, Side }
 import ./protocol { BadLine }
 import ./refusal { Refusal }
+import ./sweep { Move }
 
 pub fn bad_line(bad: BadLine) -> Text {
   match bad {
@@ -17,6 +18,7 @@ pub fn refused(refusal: Refusal) -> Text {
   "refused " + match refusal {
     :arm_taken(side) => "arm_taken -- the {side.name} arm has another caller"
     :has_arm(side) => "has_arm -- you already command the {side.name} arm"
+    :no_arm => "no_arm -- take an arm first, with: control left|right"
     :too_far(point) => "too_far near={point} -- the arm can't stretch that far"
     :too_close(point) => "too_close near={point} -- the arm can't fold that close to its base"
     :shoulder_limit(point) => "shoulder_limit near={point} -- the shoulder can't turn that far"
@@ -29,10 +31,39 @@ pub fn refused(refusal: Refusal) -> Text {
 }
 
 pub fn status(cell: Cell, side: Side) -> Text {
-  pose = cell.pose(side)
+  pose = cell.traffic.pose(side)
   caller = if cell.has_caller(side) { "yes" } else { "no" }
-  "ok arm={side.name} caller={caller} at={Point.nearest(pose.skeleton(side).gripper)}"
-    + " shoulder={degrees(pose.shoulder)} elbow={degrees(pose.elbow)}"
+  (state, details) = match cell.traffic.arm(side).activity {
+    :idle => ("idle", "")
+    :waiting(_, options) => ("waiting", " {describe(options[0])} {explain_wait(cell, side)}")
+    :moving(_, move, since) => {
+      remaining = since + move.path.duration() - cell.traffic.now
+      ("moving", " {describe(move)} remaining_ms={remaining.round_up(1ms).ms()}")
+    }
+  }
+
+  "ok arm={side.name} state={state} at={Point.nearest(pose.skeleton(side).gripper)}"
+    + " shoulder={degrees(pose.shoulder)} elbow={degrees(pose.elbow)} caller={caller}{details}"
 }
 
 fn degrees(angle: Angle) -> Text { (F64(angle) / 1000.0).to_fixed(3) }
+
+fn describe(move: Move) -> Text {
+  end = move.path.to
+  "to={end.point} bend={end.bend.name} swept_mm2={move.swept.square_millimeters()}"
+}
+
+// The arm on `side` has to be waiting.
+fn explain_wait(cell: Cell, side: Side) -> Text {
+  other = cell.traffic.arm(side.other())
+  name = side.other().name
+  near = cell.traffic.arm(side).blocked_near(other.reserved) else panic("the arm isn't waiting")
+  why = if other.activity is :moving(goal, _, _) {
+    "cause=path -- the {name} arm has reserved that space for its move to {goal.target}"
+  } else {
+    unattended = if cell.has_caller(side.other()) { "" } else { ", and has no caller to move it" }
+    "cause=arm -- the {name} arm is standing in the way{unattended}"
+  }
+
+  "blocked_by={name} near={near} {why}"
+}

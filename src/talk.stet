@@ -3,13 +3,15 @@ import net
 import shared_state { SharedState }
 import tasks
 import server/listener
-import ./cell { Cell }
+import ./cell { Cell, Command }
 import ./layout { Side }
 import ./protocol
 import ./refusal { Refusal }
 import ./replies
 
 const max_line_size = 256
+const shutdown_check_interval = 250ms
+const move_started = tasks.Notify.new()
 
 pub const options: listener.Options = listener.Options {
   shutdown_timeout: 4s,
@@ -19,16 +21,32 @@ pub const options: listener.Options = listener.Options {
 
 pub shared port SharedCell = SharedState<Cell>
 
+// Brings the cell up to the present, and then runs `action` on it without interruption.
+fn with_cell<R: Owned, E>(action: pure fn(edit Cell) -> R fails E) -> R fails E {
+  shared_state.change(SharedCell, (cell, tx) => {
+    cell.advance(Clock.monotonic())
+    arrival = cell.traffic.next_arrival()
+    outcome = action(edit cell)
+    if cell.traffic.next_arrival() != arrival { tx.wake_all(move_started) }
+    outcome
+  })
+}
+
 // The right to command an arm. However its connection ends, the cleanup frees the arm.
 unique type Control { side: Side } cleanup leave(side)
 
 fn take_control(side: Side) -> Control {
-  shared_state.change(SharedCell, (cell, _) => cell.join(side))
+  with_cell(cell => cell.join(side))
   Control { side }
 }
 
-fn leave(side: Side) {
-  shared_state.change(SharedCell, (cell, _) => cell.leave(side))
+fn leave(side: Side) { with_cell(cell => cell.leave(side)) }
+
+fn Control.give(self, command: Command) -> Text {
+  with_cell(cell => {
+    cell.obey(@side, command)
+    replies.status(cell, @side)
+  })
 }
 
 pub fn handle_connection(edit connection: listener.Connection) {
@@ -66,6 +84,12 @@ fn answer(
       status(side)
     }
     :status(side) => status(side)
+    :command(command) => (control else fail Refusal.no_arm).give(command)
+    :wait(limit) => {
+      side = control?.side else fail Refusal.no_arm
+      wait_until_idle(edit connection, side, limit)
+      status(side)
+    }
     :quit => {
       control = none
       "ok"
@@ -73,8 +97,30 @@ fn answer(
   }
 }
 
-fn status(side: Side) -> Text {
-  shared_state.read(SharedCell, cell => replies.status(cell, side))
+fn status(side: Side) -> Text { with_cell(cell => replies.status(cell, side)) }
+
+// Returns once the arm has finished its move, or `limit` has passed.
+fn wait_until_idle(edit connection: listener.Connection, side: Side, limit: Duration) {
+  connection.flush()
+  start = Clock.monotonic()
+  loop {
+    (is_idle, arrival) = with_cell(cell => {
+      (cell.traffic.arm(side).activity is :idle, cell.traffic.next_arrival())
+    })
+
+    now = Clock.monotonic()
+    if is_idle or now - start >= limit { return }
+    if listener.is_draining() { fail listener.EndReason.draining }
+
+    var pause = min(limit - (now - start), shutdown_check_interval)
+    if arrival is some(time) { pause = min(pause, time - now) }
+    outcome = connection.wait_for(move_started, pause, () => {
+      shared_state.read(SharedCell, cell => cell.traffic.next_arrival() != arrival)
+    })
+
+    // A caller that may have crashed mustn't keep its arm, or have its waiting move start later.
+    if outcome is :peer_closed { fail listener.EndReason.closed }
+  }
 }
 
 // The listener calls this whenever a connection ends, unless handle_connection returned normally.
@@ -82,6 +128,7 @@ pub fn send_goodbye(socket: net.Conn, reason: listener.EndReason) {
   match reason {
     :full => _ = Net.write(socket, "refused full -- the server has too many connections\n")
     :too_long => _ = Net.write(socket, "refused too_long -- the limit is {max_line_size} bytes\n")
-    :draining | :idle | :stopped(_) | :closed | :aborted => {}
+    :draining => _ = Net.write(socket, "refused stopping -- the server is shutting down\n")
+    :idle | :stopped(_) | :closed | :aborted => {}
   }
 }

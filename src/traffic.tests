@@ -1,6 +1,6 @@
 import random
 import vectors { Vec2 }
-import ./kinematics { Skeleton, home_bend }
+import ./kinematics { Skeleton }
 import ./plan { Route }
 import ./samples { point }
 
@@ -10,9 +10,7 @@ fn Traffic.go(edit self, side: Side, x: Int, y: Int) {
   @request(side, Goal { target: point(x, y), route: :joints(none) })
 }
 
-fn Traffic.go_home(edit self, side: Side) {
-  @request(side, Goal { target: side.home, route: :joints(home_bend) })
-}
+fn Traffic.go_home(edit self, side: Side) { @request(side, Goal.home(side)) }
 
 fn Traffic.pass(edit self, time: Duration) { @advance(@now + time) }
 
