@@ -13,3 +13,10 @@ pub type Refusal =
   | busy  // The arm is moving, or waiting to.
   // The other arm is in the way at `near`, and is itself waiting to go to `wanted`.
   | deadlock(other: Side, near: Point, wanted: Point)
+  | no_part
+  | name_taken
+  | part_held(Side)
+  | off_table
+  | occupied(part: Text)
+  | gripper_full(part: Text)
+  | gripper_empty

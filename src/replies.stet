@@ -27,6 +27,13 @@ pub fn refused(refusal: Refusal) -> Text {
     :deadlock(other, near, wanted) => "deadlock blocked_by={other.name} near={near} -- the"
       + " {other.name} arm is in the way, and is itself waiting for this arm so that it can go to"
       + " {wanted}, so move out of its way first"
+    :no_part => "no_part -- there's no such part"
+    :name_taken => "name_taken -- another part has that name"
+    :part_held(side) => "part_held -- the {side.name} arm is holding that part"
+    :off_table => "off_table -- the part wouldn't be wholly on the table"
+    :occupied(part) => "occupied part={part} -- another part is in the way"
+    :gripper_full(part) => "gripper_full part={part} -- the gripper already holds a part"
+    :gripper_empty => "gripper_empty -- the gripper holds no part"
   }
 }
 

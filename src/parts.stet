@@ -1,0 +1,138 @@
+// The parts, and where each one is. The arms pass above the table, so a part is never in their way,
+// and one that's held fits inside its gripper's outline.
+import ./layout { Point, Side }
+import ./refusal { Refusal }
+
+const table_half_width = 600
+const table_half_depth = 400
+const part_radius = 20
+const grasp_distance = 10  // A gripper can take a part whose center is this close to its own.
+
+pub const max_name_size = 32
+
+pub type Name = Text
+  where 1 <= it.size <= max_name_size, it.bytes.all(c => c.is_letter() or c.is_digit() or c == '_')
+
+// A part has one Place, so it can't be both held and on the table, or in both grippers.
+pub type Place = table(Point) | gripper(Side)
+
+// The table's size limits how many parts there are, to under a thousand.
+pub type Parts { pub readonly places: Map<Name, Place> = Map() }
+  claim every _, place in @places { is_supported(place) }
+  claim every name, place in @places {
+    every other, other_place in @places {
+      if name != other { not clash(place, other_place) }
+    }
+  }
+
+fn is_supported(place: Place) -> Bool {
+  claim if place is :table(at) { result == (-580 <= at.x <= 580 and -380 <= at.y <= 380) }
+
+  :table(center) = place else return true
+  center.x.abs() + part_radius <= table_half_width
+    and center.y.abs() + part_radius <= table_half_depth
+}
+
+// Whether two parts can't be in these places at once.
+fn clash(a: Place, b: Place) -> Bool {
+  claim if (a, b) is (:table(first), :table(second)) {
+    dx = first.x - second.x
+    dy = first.y - second.y
+    result == (dx * dx + dy * dy < 40 * 40)
+  } else {
+    result == (a == b)
+  }
+
+  if (a, b) is (:table(first), :table(second)) {
+    squared_distance(first, second) < (2 * part_radius).pow(2)
+  } else {
+    a == b
+  }
+}
+
+fn squared_distance(a: Point, b: Point) -> Int { (a.x - b.x).pow(2) + (a.y - b.y).pow(2) }
+
+fn is_in_grasp(place: Place, gripper: Point) -> Bool {
+  place is :table(center) and squared_distance(center, gripper) <= grasp_distance.pow(2)
+}
+
+pub fn Parts.new() -> Parts { Parts {} }
+
+fn Parts.find(self, matches: pure fn(Place) -> Bool) -> Name? {
+  claim match result {
+    some(name) => @places.get(name) is some(place) and matches(place)
+    none => every _, place in @places { not matches(place) }
+  }
+
+  for name, place in @places {
+    if matches(place) { return name }
+  }
+
+  none
+}
+
+pub fn Parts.held_by(self, side: Side) -> Name? { @find(place => place == :gripper(side)) }
+
+fn Parts.check_room(self, center: Point) {
+  if not is_supported(:table(center)) { fail Refusal.off_table }
+  if @find(place => clash(place, :table(center))) is some(name) { fail Refusal.occupied(name) }
+}
+
+// Whether the part called `name` is the only one that differs.
+pub spec fn only_changed(before: Parts, after: Parts, name: Name) -> Bool {
+  every other: Name {
+    if other != name { after.places.get(other) == before.places.get(other) }
+  }
+}
+
+pub fn Parts.add(edit self, name: Name, center: Point) {
+  claim if fails { identical(self, old self) }
+  claim if succeeds {
+    not (old @places).has(name) and @places.get(name) == :table(center)
+  }
+
+  claim only_changed(old self, self, name)
+
+  if @places.has(name) { fail Refusal.name_taken }
+  @check_room(center)
+  @places[name] = :table(center)
+}
+
+pub fn Parts.remove(edit self, name: Name) {
+  claim succeeds == ((old @places).get(name) is some(:table(_)))
+  claim if succeeds { not @places.has(name) } else { identical(self, old self) }
+  claim only_changed(old self, self, name)
+
+  place = @places.get(name) else fail Refusal.no_part
+  if place is :gripper(side) { fail Refusal.part_held(side) }
+  @places.swap_remove(name)
+}
+
+// Moves the part that's under a gripper into it.
+pub fn Parts.pick(edit self, side: Side, gripper: Point) {
+  claim if fails { identical(self, old self) }
+  claim if succeeds {
+    @held_by(side) is some(name)
+      and (old @places).get(name) is some(was)
+      and is_in_grasp(was, gripper)
+      and only_changed(old self, self, name)
+  }
+
+  if @held_by(side) is some(held) { fail Refusal.gripper_full(held) }
+  name = @find(place => is_in_grasp(place, gripper)) else fail Refusal.no_part
+  @places[name] = :gripper(side)
+}
+
+// Moves the part that's in a gripper to the table under it.
+pub fn Parts.place(edit self, side: Side, gripper: Point) {
+  claim if fails { identical(self, old self) }
+  claim if succeeds {
+    (old self).held_by(side) is some(name)
+      and @places.get(name) == :table(gripper)
+      and only_changed(old self, self, name)
+  }
+
+  name = @held_by(side) else fail Refusal.gripper_empty
+  @check_room(gripper)
+  @places[name] = :table(gripper)
+}
