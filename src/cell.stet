@@ -1,14 +1,21 @@
 // The state that all callers share. Nothing here waits or reads the clock.
-import ./layout { Side }
+import ./layout { Point, Side }
+import ./parts { Name, Parts }
 import ./plan { Goal }
 import ./refusal { Refusal }
 import ./traffic { Traffic }
 
-pub type Cell { pub readonly traffic: Traffic, taken: Set<Side> }
+pub type Cell { pub readonly traffic: Traffic, pub readonly parts: Parts, taken: Set<Side> }
 
-pub fn Cell.new(now: MonotonicTime) -> Cell { Cell { traffic: Traffic.new(now), taken: Set() } }
+pub fn Cell.new(now: MonotonicTime) -> Cell {
+  Cell { traffic: Traffic.new(now), parts: Parts.new(), taken: Set() }
+}
 
-pub fn Cell.advance(edit self, now: MonotonicTime) { @traffic.advance(now) }
+pub fn Cell.advance(edit self, now: MonotonicTime) {
+  claim identical(@parts, old @parts)
+
+  @traffic.advance(now)
+}
 
 pub fn Cell.has_caller(self, side: Side) -> Bool { @taken.has(side) }
 
@@ -22,17 +29,31 @@ pub fn Cell.join(edit self, side: Side) {
 pub fn Cell.leave(edit self, side: Side) {
   // An arm never sets off after its caller has gone.
   claim @traffic.arm(side).activity is not :waiting(..)
+  claim identical(@parts, old @parts)
 
   @taken.swap_remove(side)
   @traffic.withdraw(side)
 }
 
 // What only an arm's own caller may ask for.
-pub type Command = move(Goal) | home | cancel
+pub type Command = move(Goal) | home | cancel | pick | place | add(Name, Point) | remove(Name)
 
 pub fn Cell.obey(edit self, side: Side, command: Command) {
-  claim identical(@traffic.arm(side.other()), (old @traffic).arm(side.other()))
   claim if fails { identical(self, old self) }
+
+  // A caller can't move the other arm, or change what it holds.
+  claim identical(@traffic.arm(side.other()), (old @traffic).arm(side.other()))
+  claim every name: Name {
+    (@parts.places.get(name) == :gripper(side.other()))
+      == ((old @parts).places.get(name) == :gripper(side.other()))
+  }
+
+  // No part appears or disappears unless the caller named it.
+  claim every name: Name {
+    if @parts.places.has(name) != (old @parts).places.has(name) {
+      command is :add(named, _) | :remove(named) and named == name
+    }
+  }
 
   match command {
     :move(goal) => @traffic.request(side, goal)
@@ -41,5 +62,16 @@ pub fn Cell.obey(edit self, side: Side, command: Command) {
       if @traffic.arm(side).activity is :moving(..) { fail Refusal.busy }
       @traffic.withdraw(side)
     }
+    :pick => @parts.pick(side, @resting_point(side))
+    :place => @parts.place(side, @resting_point(side))
+    :add(name, center) => @parts.add(name, center)
+    :remove(name) => @parts.remove(name)
   }
+}
+
+// A gripper only opens or closes while its arm is idle.
+fn Cell.resting_point(self, side: Side) -> Point {
+  arm = @traffic.arm(side)
+  if arm.activity is not :idle { fail Refusal.busy }
+  arm.stance.point
 }

@@ -71,9 +71,9 @@ test "a shutdown doesn't wait for an idle caller" with scenarios {
 test "the arms start at home, and anyone may ask where they are" with scenarios {
   with_server(() => {
     expect ask("ann", "control left")
-      == "ok arm=left state=idle at=-350,350 shoulder=134.415 elbow=-101.537 caller=yes"
+      == "ok arm=left state=idle at=-350,350 shoulder=134.415 elbow=-101.537 holding=- caller=yes"
     expect ask("guest", "status right")
-      == "ok arm=right state=idle at=350,-350 shoulder=134.415 elbow=-101.537 caller=no"
+      == "ok arm=right state=idle at=350,-350 shoulder=134.415 elbow=-101.537 holding=- caller=no"
   })
 }
 
@@ -112,7 +112,7 @@ test "an arm moves in real time, and says where it is on the way" with scenarios
     replies = run_program("left", ["move 0 0", "wait 500", "wait", "line 0 250", "wait 400"])
     expect replies[0]
       == "ok arm=left state=moving at=-350,350 shoulder=134.415"
-        + " elbow=-101.537 caller=yes to=0,0 bend=cw swept_mm2=149975 remaining_ms=1000"
+        + " elbow=-101.537 holding=- caller=yes to=0,0 bend=cw swept_mm2=149975 remaining_ms=1000"
     expect fields(replies[1], "at remaining_ms") == "at=-103,247 remaining_ms=500"
     expect fields(replies[2], "state at") == "state=idle at=0,0"
     expect fields(replies[3], "bend remaining_ms") == "bend=cw remaining_ms=1000"
@@ -123,8 +123,20 @@ test "an arm moves in real time, and says where it is on the way" with scenarios
 
 test "only an arm's caller can move it" with scenarios {
   with_both_arms(() => {
-    expect ask("guest", each("move 0 0", "line 0 0", "home", "cancel", "wait"))
-      == "refused no_arm -- take an arm first, with: control left|right"
+    expect ask(
+      "guest",
+      each(
+        "move 0 0",
+        "line 0 0",
+        "home",
+        "cancel",
+        "wait",
+        "pick",
+        "place",
+        "add a 0 0",
+        "remove a",
+      ),
+    ) == "refused no_arm -- take an arm first, with: control left|right"
   })
 }
 
@@ -249,5 +261,53 @@ test "a shutdown ends a wait" with scenarios {
     expect since.exit_codes() == [0]
     expect checkpoint().at - since.at < 1000
     expect send("right", "") == "refused stopping -- the server is shutting down"
+  })
+}
+
+test "one arm hands a part to the other across the table" with scenarios {
+  with_both_arms(() => {
+    expect ask("guest", "parts") == "ok"
+    _ = run_program("left", ["add nut 500 0", "add bolt -200 200", "move -200 200", "wait"])
+    expect fields(ask("left", "pick"), "holding") == "holding=bolt"
+    expect ask("guest", "parts") == "ok bolt=left nut=500,0"
+
+    _ = run_program("left", ["line 0 0", "wait"])
+    expect fields(ask("right", "move 0 0"), "state") == "state=waiting"
+    expect fields(run_program("left", ["place", "home"])[0], "holding") == "holding=-"
+    expect ask("guest", "parts") == "ok bolt=0,0 nut=500,0"
+
+    _ = run_program("right", ["wait", "pick", "move 200 -200", "wait", "place", "remove nut"])
+    expect ask("guest", "parts") == "ok bolt=200,-200"
+  })
+}
+
+test "a gripper doesn't open or close until its arm is idle" with scenarios {
+  with_both_arms(() => {
+    replies = run_program("left", ["add bolt -350 350", "move 0 0", "pick"])
+    expect replies[2].starts_with("refused busy")
+    replies_holding = run_program("left", ["wait", "home", "wait", "pick", "move 0 0", "place"])
+    expect replies_holding[5].starts_with("refused busy")
+    expect ask("guest", "parts") == "ok bolt=left"
+  })
+}
+
+test "a part stays in the gripper for the arm's next caller" with scenarios {
+  with_both_arms(() => {
+    _ = run_program("left", ["add bolt -350 350", "pick"])
+    close("left")
+    expect ask("right", "remove bolt") == "refused part_held -- the left arm is holding that part"
+    expect fields(ask("ann", "control left"), "holding") == "holding=bolt"
+  })
+}
+
+test "a part that's picked and removed at once goes to one caller" with scenarios {
+  with_both_arms(() => {
+    _ = ask("left", "add bolt -350 350")
+    (pick, remove) = simulate(only: [], () => {
+      tasks.all(() => ask("left", "pick"), () => ask("right", "remove bolt"))
+    })
+
+    expect pick.starts_with("ok") != remove.starts_with("ok")
+    expect ask("guest", "parts") == if pick.starts_with("ok") { "ok bolt=left" } else { "ok" }
   })
 }

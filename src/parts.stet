@@ -119,7 +119,7 @@ pub fn Parts.pick(edit self, side: Side, gripper: Point) {
   }
 
   if @held_by(side) is some(held) { fail Refusal.gripper_full(held) }
-  name = @find(place => is_in_grasp(place, gripper)) else fail Refusal.no_part
+  name = @find(place => is_in_grasp(place, gripper)) else fail Refusal.nothing_to_pick
   @places[name] = :gripper(side)
 }
 

@@ -17,7 +17,7 @@ test "a part has to lie wholly on the table, and may touch another but not overl
 
 test "a gripper takes a part that's within 10 mm, and puts it down where it stands" {
   var parts = with_bolt()
-  expect parts.pick(:left, point(7, 8)) fails :no_part
+  expect parts.pick(:left, point(7, 8)) fails :nothing_to_pick
   parts.pick(:left, point(6, 8))
   expect parts.held_by(:left) == "bolt" and parts.held_by(:right) is none
   parts.place(:left, point(5, 5))
@@ -28,7 +28,7 @@ test "a gripper takes a part that's within 10 mm, and puts it down where it stan
 test "a part that's held can't be taken or removed" {
   var parts = with_bolt()
   parts.pick(:left, point(0, 0))
-  expect parts.pick(:right, point(0, 0)) fails :no_part
+  expect parts.pick(:right, point(0, 0)) fails :nothing_to_pick
   expect parts.remove("bolt") fails :part_held(:left)
   expect parts.add("bolt", point(0, 0)) fails :name_taken
 }

@@ -2,15 +2,17 @@
 import ./cell { Command }
 import ./kinematics { Bend }
 import ./layout { Coordinate, Point, Side, max_coordinate }
+import ./parts { Name, max_name_size }
 import ./plan { Goal, Route }
 
-pub type Request = control(Side) | status(Side) | command(Command) | wait(Duration) | quit
+pub type Request = control(Side) | status(Side) | parts | command(Command) | wait(Duration) | quit
 
 pub type BadLine =
   | unknown_command
   | usage(Text)  // The command is known, and this is the form that it should have had.
 
 const coordinates = "X and Y are whole millimeters from -{max_coordinate} to {max_coordinate}"
+const names = "NAME is up to {max_name_size} letters, digits or underscores"
 
 fn usage_of(command: Str) -> Text? {
   match command {
@@ -18,7 +20,9 @@ fn usage_of(command: Str) -> Text? {
     "move" => "move X Y [cw|ccw], where {coordinates}"
     "line" => "line X Y, where {coordinates}"
     "wait" => "wait [MILLISECONDS]"
-    "home" | "cancel" | "quit" => "{command}"
+    "add" => "add NAME X Y, where {names}, and {coordinates}"
+    "remove" => "remove NAME, where {names}"
+    "home" | "cancel" | "pick" | "place" | "parts" | "quit" => "{command}"
     else => none
   }
 }
@@ -38,6 +42,11 @@ fn parse_words(words: [Str]) -> Request? {
     ["line", x, y] => parse_move(x, y, :line)
     ["home"] => :command(:home)
     ["cancel"] => :command(:cancel)
+    ["pick"] => :command(:pick)
+    ["place"] => :command(:place)
+    ["add", name, x, y] => :command(:add(try Name.of(name), try parse_point(x, y)))
+    ["remove", name] => :command(:remove(try Name.of(name)))
+    ["parts"] => :parts
     ["wait"] => :wait(forever)
     ["wait", limit] => :wait(Duration.from_ms(try limit.parse_digits(10)))
     ["quit"] => :quit

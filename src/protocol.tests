@@ -15,6 +15,9 @@ test "a known command with bad arguments gets its usage" {
     "move 1 2 up",
     "line 1 2 cw",
     "wait -1",
+    "add a=b 0 0",
+    "add bolt 0",
+    "remove {"x".repeat(33)}",
     "home now",
     "status",
   )

@@ -13,6 +13,7 @@ pub type Refusal =
   | busy  // The arm is moving, or waiting to.
   // The other arm is in the way at `near`, and is itself waiting to go to `wanted`.
   | deadlock(other: Side, near: Point, wanted: Point)
+  | nothing_to_pick
   | no_part
   | name_taken
   | part_held(Side)

@@ -3,6 +3,7 @@
 import ./cell { Cell }
 import ./kinematics { Angle }
 import ./layout { Point, Side }
+import ./parts { Parts }
 import ./protocol { BadLine }
 import ./refusal { Refusal }
 import ./sweep { Move }
@@ -27,6 +28,7 @@ pub fn refused(refusal: Refusal) -> Text {
     :deadlock(other, near, wanted) => "deadlock blocked_by={other.name} near={near} -- the"
       + " {other.name} arm is in the way, and is itself waiting for this arm so that it can go to"
       + " {wanted}, so move out of its way first"
+    :nothing_to_pick => "nothing_to_pick -- no part is under the gripper"
     :no_part => "no_part -- there's no such part"
     :name_taken => "name_taken -- another part has that name"
     :part_held(side) => "part_held -- the {side.name} arm is holding that part"
@@ -50,7 +52,8 @@ pub fn status(cell: Cell, side: Side) -> Text {
   }
 
   "ok arm={side.name} state={state} at={Point.nearest(pose.skeleton(side).gripper)}"
-    + " shoulder={degrees(pose.shoulder)} elbow={degrees(pose.elbow)} caller={caller}{details}"
+    + " shoulder={degrees(pose.shoulder)} elbow={degrees(pose.elbow)}"
+    + " holding={cell.parts.held_by(side) else "-"} caller={caller}{details}"
 }
 
 fn degrees(angle: Angle) -> Text { (F64(angle) / 1000.0).to_fixed(3) }
@@ -73,4 +76,16 @@ fn explain_wait(cell: Cell, side: Side) -> Text {
   }
 
   "blocked_by={name} near={near} {why}"
+}
+
+pub fn part_list(parts: Parts) -> Text {
+  var reply = "ok"
+  for part in parts.places.entry_list().sorted_by(entry => entry.key[..]) {
+    reply.add(match part.value {
+      :table(center) => " {part.key}={center}"
+      :gripper(side) => " {part.key}={side.name}"
+    })
+  }
+
+  reply
 }

@@ -84,6 +84,7 @@ fn answer(
       status(side)
     }
     :status(side) => status(side)
+    :parts => with_cell(cell => replies.part_list(cell.parts))
     :command(command) => (control else fail Refusal.no_arm).give(command)
     :wait(limit) => {
       side = control?.side else fail Refusal.no_arm
