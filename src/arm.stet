@@ -11,8 +11,8 @@ pub type Activity =
   | moving(goal: Goal, move: Move, since: MonotonicTime)
 
 pub type Arm {
-  pub readonly stance: Stance,  // While the arm moves, this is where it set off from.
-  pub readonly reserved: Area,  // where it stands, and all that a move that has started will sweep
+  pub readonly stance: Stance,          // While the arm moves, this is where it set off from.
+  pub readonly reserved: Frozen<Area>,  // where it stands, and all that its started move sweeps
   pub readonly activity: Activity,
 }
   claim match @activity {
@@ -24,7 +24,7 @@ pub type Arm {
 
 pub fn Arm.at_home(side: Side) -> Arm {
   stance = Stance.home(side)
-  Arm { stance, reserved: footprint(side, stance.pose), activity: :idle }
+  Arm { stance, reserved: Frozen.of(footprint(side, stance.pose)), activity: :idle }
 }
 
 // `now` can't be before the start of the arm's move.
@@ -84,7 +84,7 @@ pub fn Arm.start_if_clear(edit self, obstacle: Area, now: MonotonicTime) {
 
   :waiting(goal, options) = @activity else return
   move = options.first_where(option => not option.swept.overlaps(obstacle)) else return
-  @reserved.add(move.swept)
+  @reserved.edit_value(reserved => reserved.add(move.swept))
   @activity = :moving(goal, copy move, now)
 }
 

@@ -27,7 +27,7 @@ test "an arm reserves its path from when it starts until it arrives" {
 
   arm.arrive()
   expect arm.stance == Stance.at(:left, point(0, 0), :cw)
-  expect arm.reserved == footprint(:left, arm.stance.pose)
+  expect arm.reserved.value == footprint(:left, arm.stance.pose)
 }
 
 test "an arm waits while every option is blocked, and may withdraw" {

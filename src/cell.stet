@@ -5,10 +5,10 @@ import ./plan { Goal }
 import ./refusal { Refusal }
 import ./traffic { Traffic }
 
-pub type Cell { pub readonly traffic: Traffic, pub readonly parts: Parts, taken: Set<Side> }
+pub type Cell { pub readonly traffic: Traffic, pub readonly parts: Frozen<Parts>, taken: Set<Side> }
 
 pub fn Cell.new(now: MonotonicTime) -> Cell {
-  Cell { traffic: Traffic.new(now), parts: Parts.new(), taken: Set() }
+  Cell { traffic: Traffic.new(now), parts: Frozen.of(Parts.new()), taken: Set() }
 }
 
 pub fn Cell.advance(edit self, now: MonotonicTime) {
@@ -62,10 +62,16 @@ pub fn Cell.obey(edit self, side: Side, command: Command) {
       if @traffic.arm(side).activity is :moving(..) { fail Refusal.busy }
       @traffic.withdraw(side)
     }
-    :pick => @parts.pick(side, @resting_point(side))
-    :place => @parts.place(side, @resting_point(side))
-    :add(name, center) => @parts.add(name, center)
-    :remove(name) => @parts.remove(name)
+    :pick => {
+      gripper = @resting_point(side)
+      @parts.edit_value(parts => parts.pick(side, gripper))
+    }
+    :place => {
+      gripper = @resting_point(side)
+      @parts.edit_value(parts => parts.place(side, gripper))
+    }
+    :add(name, center) => @parts.edit_value(parts => parts.add(name, center))
+    :remove(name) => @parts.edit_value(parts => parts.remove(name))
   }
 }
 

@@ -16,11 +16,16 @@ const max_travel = 4.0
 const drawn_radius = link_radius + max_travel / 2.0 + area.square_size * 0.71 + 0.1
 
 // A path, with the area that it needs while it's followed and the area that it needs afterward.
-pub type Move { pub readonly path: Path, pub readonly swept: Area, pub readonly at_end: Area }
+// They're frozen because they're large, and every command works on a copy of the cell.
+pub type Move {
+  pub readonly path: Frozen<Path>,
+  pub readonly swept: Frozen<Area>,
+  pub readonly at_end: Frozen<Area>,
+}
   claim covers(@swept, @at_end)
 
 pub fn Move.along(side: Side, take path: Path) -> Move {
-  claim result.path == path
+  claim result.path.value == path
 
   at_end = footprint(side, path.to.pose)
   var swept = copy at_end
@@ -30,7 +35,7 @@ pub fn Move.along(side: Side, take path: Path) -> Move {
     draw_leg(edit swept, side, leg)
   }
 
-  Move { path, swept, at_end }
+  Move { path: Frozen.of(path), swept: Frozen.of(swept), at_end: Frozen.of(at_end) }
 }
 
 pub fn footprint(side: Side, pose: Pose) -> Area {
