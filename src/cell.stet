@@ -29,6 +29,7 @@ pub fn Cell.join(edit self, side: Side) {
 pub fn Cell.leave(edit self, side: Side) {
   // An arm never sets off after its caller has gone.
   claim @traffic.arm(side).activity is not :waiting(..)
+  claim identical(@traffic.arm(side.other()), (old @traffic).arm(side.other()))
   claim identical(@parts, old @parts)
 
   @taken.swap_remove(side)
@@ -40,6 +41,7 @@ pub type Command = move(Goal) | home | cancel | pick | place | add(Name, Point) 
 
 pub fn Cell.obey(edit self, side: Side, command: Command) {
   claim if fails { identical(self, old self) }
+  claim if succeeds and command is :move(goal) { @traffic.arm(side).goal() == goal }
 
   // A caller can't move the other arm, or change what it holds.
   claim identical(@traffic.arm(side.other()), (old @traffic).arm(side.other()))

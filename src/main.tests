@@ -243,6 +243,19 @@ test "wait lasts through a blockage, unless it's given a limit" with scenarios {
   })
 }
 
+test "a wait notices at once that the other arm has made room" with scenarios {
+  with_both_arms(() => {
+    _ = run_program("left", ["move 0 0", "wait"])
+    _ = run_program("right", ["move 65 0", "wait"])
+    expect fields(send("right", "line 55 0\nwait\n"), "state") == "state=waiting"
+
+    // Each line takes 40 ms, so both are over by the time that `ask` returns.
+    _ = ask("left", "line -10 0")
+    reply = write_bytes("right", "", 1ms).bytes().utf8_lossy()
+    expect fields(reply, "state at") == "state=idle at=55,0"
+  })
+}
+
 test "a caller that hangs up in a wait frees its arm, and its move is dropped" with scenarios {
   with_both_arms(() => {
     _ = ask("left", "move 0 0")

@@ -36,8 +36,20 @@ pub fn Traffic.next_arrival(self) -> MonotonicTime? {
   Side.all.filter_map(side => @arm(side).arrival()).min()
 }
 
+// Left alone, an arm either keeps its goal or reaches it, and a line leaves its elbow as it was.
+spec fn carries_on(before: Arm, after: Arm) -> Bool {
+  goal = before.goal() else return after == before
+  if after.activity is :idle {
+    after.stance.point == goal.target
+      and if goal.route is :line { after.stance.bend == before.stance.bend }
+  } else {
+    after.goal() == goal and after.stance == before.stance
+  }
+}
+
 pub fn Traffic.advance(edit self, now: MonotonicTime) {
   require now >= @now
+  claim carries_on(old @left, @left) and carries_on(old @right, @right)
 
   // An arrival can start the other arm's move, and that may be over by now too.
   arrive_if_due(edit @left, edit @right, now)
