@@ -76,6 +76,19 @@ test "a move that would leave both arms waiting is refused" {
   expect traffic.left.activity is :waiting(..)
 }
 
+test "grippers may stop 13 mm apart but may not touch, wherever the grid's lines fall" {
+  (x, y) = (each(0..5), each(0..5))
+  var traffic = at_start()
+  traffic.go(:left, x, y)
+  traffic.pass(5s)
+  traffic.go(:right, x + 63, y)
+  traffic.pass(5s)
+  expect traffic.right.stance.point == point(x + 63, y)
+
+  traffic.request(:right, Goal { target: point(x + 50, y), route: :line })
+  expect traffic.right.activity is :waiting(..)
+}
+
 // The rest measures the arms themselves, and knows nothing of grids or reservations.
 fn distance_to_link(at: Vec2<F64>, start: Vec2<F64>, end: Vec2<F64>) -> F64 {
   span = end - start
