@@ -19,3 +19,14 @@
    one that would leave both arms waiting is refused, with the reason.
 5. A move ends at the target that I gave, and no joint passes its limit on the way.
 6. Nobody else commands my arm.
+
+## Other rules
+- Arms that would pass within about 12 mm of each other may count as overlapping.
+- An arm can always go back the way that it came, unless the other arm has since moved into the way.
+- A waiting move starts before any later move of the other arm is considered.
+- A part stays in the gripper when its caller leaves.
+- Either caller may add or remove any part that isn't held, even while its own arm moves. A part's
+  name is up to 32 ASCII letters, digits or underscores.
+- A coordinate beyond 9999 either way is a `usage` error, and not `too_far`.
+- A blank line gets no reply.
+- A connection without an arm is closed after a minute of silence. One with an arm may stay silent.
