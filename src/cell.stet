@@ -12,7 +12,7 @@ pub fn Cell.new(now: MonotonicTime) -> Cell {
 }
 
 pub fn Cell.advance(edit self, now: MonotonicTime) {
-  claim identical(@parts, old @parts)
+  claim identical(@parts, old @parts) and identical(@taken, old @taken)
 
   @traffic.advance(now)
 }
@@ -21,7 +21,7 @@ pub fn Cell.has_caller(self, side: Side) -> Bool { @taken.has(side) }
 
 pub fn Cell.join(edit self, side: Side) {
   claim fails == (old self).has_caller(side)
-  claim @has_caller(side)
+  claim @has_caller(side) and @has_caller(side.other()) == (old self).has_caller(side.other())
 
   if not @taken.add(side) { fail Refusal.arm_taken(side) }
 }
@@ -31,6 +31,7 @@ pub fn Cell.leave(edit self, side: Side) {
   claim @traffic.arm(side).activity is not :waiting(..)
   claim identical(@traffic.arm(side.other()), (old @traffic).arm(side.other()))
   claim identical(@parts, old @parts)
+  claim not @has_caller(side) and @has_caller(side.other()) == (old self).has_caller(side.other())
 
   @taken.swap_remove(side)
   @traffic.withdraw(side)
@@ -41,6 +42,7 @@ pub type Command = move(Goal) | home | cancel | pick | place | add(Name, Point) 
 
 pub fn Cell.obey(edit self, side: Side, command: Command) {
   claim if fails { identical(self, old self) }
+  claim identical(@taken, old @taken)
   claim if succeeds and command is :move(goal) { @traffic.arm(side).goal() == goal }
 
   // A caller can't move the other arm, or change what it holds.

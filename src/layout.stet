@@ -34,5 +34,7 @@ pub table Side | base: Point             | facing: F64 | home: Point {
 }
 
 pub fn Side.other(self) -> Side {
+  claim result != self
+
   if self is :left { :right } else { :left }
 }
