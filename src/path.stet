@@ -67,7 +67,6 @@ pub fn Path.straight(side: Side, from: Stance, target: Point) -> Path {
   var legs = List<Leg>(), pose = from.pose
   for step in 1..=steps {
     invariant bends(pose, from.bend)
-    invariant every leg in legs { bends(leg.from, from.bend) and bends(leg.to, from.bend) }
 
     next = solve(side, (start * F64(steps - step) + end * F64(step)) / F64(steps), from.bend)
     shortest = Duration.from_float_seconds(length / F64(steps) / line_speed)

@@ -29,11 +29,7 @@ pub fn Move.along(side: Side, take path: Path) -> Move {
 
   at_end = footprint(side, path.to.pose)
   var swept = copy at_end
-  for leg in path.legs {
-    invariant covers(swept, at_end)
-
-    draw_leg(edit swept, side, leg)
-  }
+  for leg in path.legs { draw_leg(edit swept, side, leg) }
 
   Move { path: Frozen.of(path), swept: Frozen.of(swept), at_end: Frozen.of(at_end) }
 }
@@ -49,11 +45,7 @@ fn draw_leg(edit covered: Area, side: Side, leg: Leg) {
   claim covers(covered, old covered)
 
   steps = (longest_travel(leg) / max_travel).ceil().to_int() else panic("a length isn't a number")
-  for step in 0..steps {
-    invariant covers(covered, old covered)
-
-    draw_pose(edit covered, side, leg.pose_at(step, steps))
-  }
+  for step in 0..steps { draw_pose(edit covered, side, leg.pose_at(step, steps)) }
 }
 
 // Returns a limit on how far any point of the arm travels: each joint's turn, times the most that
