@@ -64,7 +64,7 @@ pub fn Arm.blocked_near(self, obstacle: Area) -> Point? {
 }
 
 // Plans a move, which waits until `start_if_clear` starts it.
-pub fn Arm.aim(edit self, side: Side, goal: Goal) {
+pub fn Arm.aim(edit self, goal: Goal) {
   require @activity is :idle
   claim @stance == old @stance and @reserved == old @reserved
   claim if succeeds {
@@ -73,7 +73,7 @@ pub fn Arm.aim(edit self, side: Side, goal: Goal) {
     @activity is :idle
   }
 
-  @activity = :waiting(goal, plan.options(side, @stance, goal))
+  @activity = :waiting(goal, plan.options(@stance, goal))
 }
 
 // If the arm is waiting, this starts the best of its options that's clear of `obstacle`.

@@ -73,18 +73,28 @@ pub fn solve(side: Side, position: Vec2<F64>, bend: Bend) -> Pose {
   Pose { shoulder, elbow }
 }
 
-// A way for an arm to stand still: a target, and the pose that reaches it.
-pub type Stance { pub readonly point: Point, pub readonly bend: Bend, pub readonly pose: Pose }
+// A way for one of the arms to stand still: a target, and the pose that reaches it.
+pub type Stance {
+  pub readonly side: Side,
+  pub readonly point: Point,
+  pub readonly bend: Bend,
+  pub readonly pose: Pose,
+}
   claim bends(@pose, @bend)
+  claim solve(@side, @point.vector(), @bend) returns solved and solved == @pose
 
 pub fn Stance.at(side: Side, point: Point, bend: Bend) -> Stance {
-  claim if succeeds { result.point == point and result.bend == bend }
+  claim if succeeds {
+    result.side == side and result.point == point and result.bend == bend
+  }
 
-  Stance { point, bend, pose: solve(side, point.vector(), bend) }
+  Stance { side, point, bend, pose: solve(side, point.vector(), bend) }
 }
 
 pub const home_bend: Bend = :cw
 
 pub fn Stance.home(side: Side) -> Stance {
+  claim result.side == side and result.point == side.home and result.bend == :cw
+
   Stance.at(side, side.home, home_bend) catch _ { panic("an arm can't reach its home") }
 }

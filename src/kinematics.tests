@@ -46,3 +46,41 @@ test "every pose inside the limits is found again from its gripper's position" {
     }
   }
 }
+
+// Works out the shoulder's angle in degrees from the triangle of the base, the elbow and a target
+// that's `ahead` of the base and `aside` from it.
+fn shoulder_by_triangle(ahead: F64, aside: F64, bend: Bend) -> F64 {
+  distance = vec2(ahead, aside).length()
+  corner = ((distance.powi(2) + 300.0 * 300.0 - 250.0 * 250.0) / (600.0 * distance)).acos()
+  angle = aside.atan2(ahead) + if bend is :cw { corner } else { -corner }
+  angle.sin().atan2(angle.cos()).to_degrees()
+}
+
+test "every target in reach is hit within 0.01 mm, and every other is refused for its own reason" {
+  (side, base, sign) = each((Side.left, -350, 1), (Side.right, 350, -1))
+  bend = each(Bend.all)
+  for ahead in -560..=560 {
+    for aside in -560..=560 {
+      target = Point { x: base + sign * ahead, y: sign * aside }
+
+      // These are the squared distances at which the elbow is bent by 10° and by 150°.
+      if ahead * ahead + aside * aside > 300_221 {
+        expect Stance.at(side, target, bend) fails :too_far(near) and near == target
+        continue
+      } else if ahead * ahead + aside * aside < 22_597 {
+        expect Stance.at(side, target, bend) fails :too_close(near) and near == target
+        continue
+      }
+
+      // An angle is rounded to a millidegree before it's compared with its limit.
+      shoulder = shoulder_by_triangle(F64(ahead), F64(aside), bend)
+      stance = Stance.at(side, target, bend) catch refusal {
+        expect refusal == :shoulder_limit(target) and shoulder.abs() > 150.0
+        continue
+      }
+
+      expect (F64(stance.pose.shoulder) / 1000.0).is_near(shoulder, 0.001)
+      expect (stance.pose.skeleton(side).gripper - target.vector()).length() < 0.01
+    }
+  }
+}

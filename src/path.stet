@@ -3,7 +3,7 @@
 // As in a real controller, a path is a chain of legs, in each of which both joints turn at a steady
 // rate. A straight line is followed by making the legs short.
 import ./kinematics { Angle, Pose, Stance, bends, solve }
-import ./layout { Point, Side }
+import ./layout { Point }
 import ./refusal { Refusal }
 
 const joint_speed = 90_000  // in millidegrees a second
@@ -42,6 +42,7 @@ pub type Path {
   pub readonly legs: List<Leg>,
   pub readonly is_straight: Bool,
 }
+  claim @to.side == @from.side
   claim if @is_straight {
     @to.bend == @from.bend
       and every leg in @legs { bends(leg.from, @from.bend) and bends(leg.to, @from.bend) }
@@ -49,16 +50,18 @@ pub type Path {
 
 // Turns both joints straight to their new angles, so the gripper curves and the elbow may flip.
 pub fn Path.by_joints(from: Stance, to: Stance) -> Path {
+  proved require to.side == from.side
+
   Path { from, to, legs: [Leg.new(from.pose, to.pose, 0s)], is_straight: false }
 }
 
 // Takes the gripper along a straight line, with the elbow bent as it is in `from`.
-pub fn Path.straight(side: Side, from: Stance, target: Point) -> Path {
+pub fn Path.straight(from: Stance, target: Point) -> Path {
   claim if succeeds {
     result.is_straight and result.from == from and result.to.point == target
   }
 
-  to = end_of_line(side, from, target)
+  to = end_of_line(from, target)
   start = from.point.vector()
   end = target.vector()
   length = (end - start).length()
@@ -68,7 +71,7 @@ pub fn Path.straight(side: Side, from: Stance, target: Point) -> Path {
   for step in 1..=steps {
     invariant bends(pose, from.bend)
 
-    next = solve(side, (start * F64(steps - step) + end * F64(step)) / F64(steps), from.bend)
+    next = solve(from.side, (start * F64(steps - step) + end * F64(step)) / F64(steps), from.bend)
     shortest = Duration.from_float_seconds(length / F64(steps) / line_speed)
       else panic("a time isn't a number")
     legs.push(Leg.new(pose, next, shortest))
@@ -78,9 +81,10 @@ pub fn Path.straight(side: Side, from: Stance, target: Point) -> Path {
   Path { from, to, legs, is_straight: true }
 }
 
-fn end_of_line(side: Side, from: Stance, target: Point) -> Stance {
-  Stance.at(side, target, from.bend) catch _ {
-    _ = Stance.at(side, target, from.bend.flipped())  // If this fails too, a flip wouldn't help.
+fn end_of_line(from: Stance, target: Point) -> Stance {
+  Stance.at(from.side, target, from.bend) catch _ {
+    // If this fails too, a flip wouldn't help.
+    _ = Stance.at(from.side, target, from.bend.flipped())
     fail Refusal.elbow_flip(target)
   }
 }

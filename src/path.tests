@@ -1,9 +1,10 @@
 import random
 import ./kinematics { Bend }
+import ./layout { Side }
 import ./samples { any_path, point }
 
 fn line(from: Point, bend: Bend, target: Point) -> Path {
-  Path.straight(:left, Stance.at(:left, from, bend), target)
+  Path.straight(Stance.at(:left, from, bend), target)
 }
 
 test "in a joint move, both joints arrive together, and the one with more to do sets the time" {
@@ -22,7 +23,7 @@ test "a line goes at 250 mm a second, or slower where the arm is nearly straight
 
 test "a move to where the arm is takes no time" {
   home = Stance.home(:left)
-  path = each(Path.by_joints(home, home), Path.straight(:left, home, home.point))
+  path = each(Path.by_joints(home, home), Path.straight(home, home.point))
   expect path.duration() == 0s and path.pose_at(0s) == home.pose
 }
 

@@ -20,26 +20,26 @@ pub spec fn serves(path: Path, from: Stance, goal: Goal) -> Bool {
 }
 
 // Returns the moves that reach the goal, best first. The best leaves the elbow bent as it is.
-pub fn options(side: Side, from: Stance, goal: Goal) -> List<Move> {
+pub fn options(from: Stance, goal: Goal) -> List<Move> {
   claim if succeeds {
     result.size > 0 and every move in result { serves(move.path, from, goal) }
   }
 
   match goal.route {
-    :line => [Move.along(side, Path.straight(side, from, goal.target))]
-    :joints(some(bend)) => [joint_move(side, from, goal.target, bend)]
+    :line => [Move.along(Path.straight(from, goal.target))]
+    :joints(some(bend)) => [joint_move(from, goal.target, bend)]
     :joints(none) => {
       flipped = from.bend.flipped()
-      best = joint_move(side, from, goal.target, from.bend) catch _ {
-        return [joint_move(side, from, goal.target, flipped)]
+      best = joint_move(from, goal.target, from.bend) catch _ {
+        return [joint_move(from, goal.target, flipped)]
       }
 
-      other = joint_move(side, from, goal.target, flipped) catch _ { return [best] }
+      other = joint_move(from, goal.target, flipped) catch _ { return [best] }
       [best, other]
     }
   }
 }
 
-fn joint_move(side: Side, from: Stance, target: Point, bend: Bend) -> Move {
-  Move.along(side, Path.by_joints(from, Stance.at(side, target, bend)))
+fn joint_move(from: Stance, target: Point, bend: Bend) -> Move {
+  Move.along(Path.by_joints(from, Stance.at(from.side, target, bend)))
 }

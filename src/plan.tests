@@ -2,7 +2,7 @@ import ./samples { point }
 
 fn bends_offered(from_bend: Bend, x: Int, y: Int, route: Route) -> List<Bend> {
   from = Stance.at(:left, point(-350, 350), from_bend)
-  options(:left, from, Goal { target: point(x, y), route }).map(move => move.path.to.bend)
+  options(from, Goal { target: point(x, y), route }).map(move => move.path.to.bend)
 }
 
 test "a joint move prefers the bend that the elbow has" {

@@ -22,6 +22,6 @@ pub fn any_path(edit rng: random.Rng, side: Side, is_straight: Bool) -> Path {
   from = any_stance(edit rng, side)
   if not is_straight { return Path.by_joints(from, any_stance(edit rng, side)) }
   loop {
-    return Path.straight(side, from, any_target(edit rng, side)) catch _ { continue }
+    return Path.straight(from, any_target(edit rng, side)) catch _ { continue }
   }
 }

@@ -24,9 +24,10 @@ pub type Move {
 }
   claim covers(@swept, @at_end)
 
-pub fn Move.along(side: Side, take path: Path) -> Move {
+pub fn Move.along(take path: Path) -> Move {
   claim result.path.value == path
 
+  side = path.from.side
   at_end = footprint(side, path.to.pose)
   var swept = copy at_end
   for leg in path.legs { draw_leg(edit swept, side, leg) }

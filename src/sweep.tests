@@ -30,7 +30,7 @@ test "an arm stays inside its swept area at every moment" (
   is_straight: Bool,
 ) {
   var rng = random.new(seed)
-  move = Move.along(side, any_path(edit rng, side, is_straight))
+  move = Move.along(any_path(edit rng, side, is_straight))
   duration = move.path.duration()
   for step in 0..=997 {
     expect outline(side, move.path.pose_at(duration * step / 997)).all(at => move.swept.has(at))
@@ -41,7 +41,7 @@ test "an arm stays inside its swept area at every moment" (
 
 test "a quarter turn of the shoulder sweeps little more than its quarter circle" {
   from = Stance.at(:left, point(197, 0), :cw)
-  move = Move.along(:left, Path.by_joints(from, Stance.at(:left, point(-350, 547), :cw)))
+  move = Move.along(Path.by_joints(from, Stance.at(:left, point(-350, 547), :cw)))
 
   // That's the quarter circle that the gripper's edge traces, and half an arm on each side of it.
   exact = 3.1416 * 572.0 * 572.0 / 4.0 + 2.0 * 25.0 * 547.0
@@ -53,12 +53,12 @@ test "going back sweeps exactly the same area" (seed: Int, side: Side, is_straig
   var rng = random.new(seed)
   there = any_path(edit rng, side, is_straight)
   back = if is_straight {
-    Path.straight(side, there.to, there.from.point)
+    Path.straight(there.to, there.from.point)
   } else {
     Path.by_joints(there.to, there.from)
   }
 
-  expect Move.along(side, there).swept == Move.along(side, back).swept
+  expect Move.along(there).swept == Move.along(back).swept
 }
 
 test "every pose fits on the grid, and none reaches an arm that's at home" {

@@ -14,6 +14,7 @@ pub type Traffic {
   pub readonly right: Arm,
   pub readonly now: MonotonicTime,
 }
+  claim @left.stance.side == :left and @right.stance.side == :right
   claim are_apart(@left.reserved, @right.reserved)
   claim waits_only_for(@left, @right.reserved) and waits_only_for(@right, @left.reserved)
   claim not (@left.activity is :waiting(..) and @right.activity is :waiting(..))
@@ -75,7 +76,7 @@ pub fn Traffic.request(edit self, side: Side, goal: Goal) {
   other = @arm(side.other())
   var arm = copy @arm(side)
   if arm.activity is not :idle { fail Refusal.busy }
-  arm.aim(side, goal)
+  arm.aim(goal)
   arm.start_if_clear(other.reserved, @now)
   if arm.blocked_near(other.reserved) is some(near) and other.activity is :waiting(wanted, _) {
     fail Refusal.deadlock(side.other(), near, wanted.target)
