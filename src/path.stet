@@ -10,7 +10,10 @@ const joint_speed = 90_000  // in millidegrees a second
 const line_speed = 250.0    // the gripper's, in millimeters a second
 const max_line_leg = 1.0    // in millimeters
 
-pub data Leg { from: Pose, to: Pose, duration: Duration }
+pub type Leg { pub readonly from: Pose, pub readonly to: Pose, pub readonly duration: Duration }
+  // No joint turns faster than 90° a second, so a leg that takes no time goes nowhere.
+  claim (@to.shoulder - @from.shoulder).abs() * 1000 <= 90 * @duration.micros()
+  claim (@to.elbow - @from.elbow).abs() * 1000 <= 90 * @duration.micros()
 
 // The leg takes longer than `shortest` if a joint would otherwise have to turn too fast.
 fn Leg.new(from: Pose, to: Pose, shortest: Duration) -> Leg {
@@ -18,9 +21,23 @@ fn Leg.new(from: Pose, to: Pose, shortest: Duration) -> Leg {
   Leg { from, to, duration: max(shortest, (turn * 1_000_000).ceil_div(joint_speed) * 1us) }
 }
 
+// Whether both joints have made `step / steps` of the leg's turn, to within a millidegree.
+pub spec fn is_partway(pose: Pose, leg: Leg, step: Int, steps: Int) -> Bool {
+  opaque
+  has_turned(pose.shoulder - leg.from.shoulder, leg.to.shoulder - leg.from.shoulder, step, steps)
+    and has_turned(pose.elbow - leg.from.elbow, leg.to.elbow - leg.from.elbow, step, steps)
+}
+
+spec fn has_turned(so_far: Int, whole: Int, step: Int, steps: Int) -> Bool {
+  -steps < so_far * steps - whole * step < steps
+}
+
 // Returns the pose after `step` of `steps` equal parts of the leg.
 pub fn Leg.pose_at(self, step: Int, steps: Int) -> Pose {
   require 0 <= step <= steps, steps > 0
+  claim is_partway(result, self, step, steps)
+  claim if step == 0 { result == @from }
+  claim if step == steps { result == @to }
 
   Pose {
     shoulder: between(@from.shoulder, @to.shoulder, step, steps),
@@ -32,6 +49,7 @@ pub fn Leg.pose_at(self, step: Int, steps: Int) -> Pose {
 fn between(from: Angle, to: Angle, step: Int, steps: Int) -> Angle {
   require 0 <= step <= steps, steps > 0
   claim min(from, to) <= result <= max(from, to)
+  claim has_turned(result - from, to - from, step, steps)
 
   (from * (steps - step) + to * step) / steps
 }
@@ -43,14 +61,24 @@ pub type Path {
   pub readonly is_straight: Bool,
 }
   claim @to.side == @from.side
+  claim @legs.size > 0 and leads(@legs, @from.pose, @to.pose)
   claim if @is_straight {
     @to.bend == @from.bend
       and every leg in @legs { bends(leg.from, @from.bend) and bends(leg.to, @from.bend) }
   }
 
+// Whether the legs join up, with no jump, all the way from `start` to `end`.
+pub spec fn leads(legs: [Leg], start: Pose, end: Pose) -> Bool {
+  if legs.size == 0 { return start == end }
+  legs[0].from == start
+    and legs[legs.size - 1].to == end
+    and every index in 1..legs.size { legs[index].from == legs[index - 1].to }
+}
+
 // Turns both joints straight to their new angles, so the gripper curves and the elbow may flip.
 pub fn Path.by_joints(from: Stance, to: Stance) -> Path {
   proved require to.side == from.side
+  claim result.from == from and result.to == to and result.legs.size == 1
 
   Path { from, to, legs: [Leg.new(from.pose, to.pose, 0s)], is_straight: false }
 }
@@ -65,19 +93,21 @@ pub fn Path.straight(from: Stance, target: Point) -> Path {
   start = from.point.vector()
   end = target.vector()
   length = (end - start).length()
-  steps = (length / max_line_leg).ceil().to_int() else panic("a length isn't a number")
+  steps = max((length / max_line_leg).ceil().to_int() else panic("a length isn't a number"), 1)
+  shortest = Duration.from_float_seconds(length / F64(steps) / line_speed)
+    else panic("a time isn't a number")
 
   var legs = List<Leg>(), pose = from.pose
-  for step in 1..=steps {
+  for step in 1..steps {
     invariant bends(pose, from.bend)
+    invariant leads(legs, from.pose, pose)
 
     next = solve(from.side, (start * F64(steps - step) + end * F64(step)) / F64(steps), from.bend)
-    shortest = Duration.from_float_seconds(length / F64(steps) / line_speed)
-      else panic("a time isn't a number")
     legs.push(Leg.new(pose, next, shortest))
     pose = next
   }
 
+  legs.push(Leg.new(pose, to.pose, shortest))
   Path { from, to, legs, is_straight: true }
 }
 
@@ -89,16 +119,50 @@ fn end_of_line(from: Stance, target: Point) -> Stance {
   }
 }
 
-pub fn Path.duration(self) -> Duration { @legs.sum(leg => leg.duration) }
+// The microseconds that these legs take.
+pub spec fn time_for(legs: [Leg]) -> Int {
+  claim result >= 0
+
+  legs.sum(leg => leg.duration.micros())
+}
+
+proof fn legs_run_in_order(legs: [Leg], index: Int) {
+  require 0 <= index < legs.size
+  claim time_for(legs[..index + 1]) == time_for(legs[..index]) + legs[index].duration.micros()
+  claim every later in index + 1..=legs.size {
+    time_for(legs[..index + 1]) <= time_for(legs[..later])
+  }
+}
+
+pub fn Path.duration(self) -> Duration {
+  claim result.micros() == min(time_for(@legs), 1 << 60)  // That's the longest Duration.
+
+  @legs.sum(leg => leg.duration)
+}
 
 pub fn Path.pose_at(self, elapsed: Duration) -> Pose {
   require elapsed >= 0s
+
+  // The arm goes from the path's start to its end, and takes each leg in turn at a steady rate.
+  claim if elapsed == 0s { result == @from.pose }
+  claim if elapsed.micros() >= time_for(@legs) { result == @to.pose }
+  claim every index, leg in @legs {
+    into = elapsed.micros() - time_for(@legs[..index])
+    if 0 <= into < leg.duration.micros() { is_partway(result, leg, into, leg.duration.micros()) }
+  }
 
   // The elbow never flips during a straight move, or even comes close to it.
   claim if @is_straight { bends(result, @from.bend) }
 
   var rest = elapsed
-  for leg in @legs {
+  for index, leg in @legs {
+    invariant rest >= 0s and rest.micros() == elapsed.micros() - time_for(@legs[..index])
+    invariant if elapsed == 0s and index > 0 { @legs[index - 1].to == @from.pose }
+    invariant every earlier in 0..index {
+      time_for(@legs[..earlier]) + @legs[earlier].duration.micros() <= elapsed.micros()
+    }
+
+    proof legs_run_in_order(@legs, index)
     if rest < leg.duration { return leg.pose_at(rest.micros(), leg.duration.micros()) }
     rest -= leg.duration
   }
