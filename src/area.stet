@@ -14,6 +14,10 @@ pub type Area { squares: List<Bool> } where squares.size == square_count
 
 pub fn Area.empty() -> Area { Area { squares: List.filled(square_count, false) } }
 
+pub spec fn is_in(square: Int, area: Area) -> Bool {
+  0 <= square < square_count and area.squares[square]
+}
+
 pub spec fn are_apart(a: Area, b: Area) -> Bool {
   every square in 0..square_count { not (a.squares[square] and b.squares[square]) }
 }
@@ -46,7 +50,8 @@ pub fn Area.overlap_point(self, other: Area) -> Point? {
 }
 
 pub fn Area.has(self, position: Vec2<F64>) -> Bool {
-  @squares[index_at(position.y, rows) * columns + index_at(position.x, columns)]
+  row = index_at(position.y, rows) else off_the_grid()
+  @squares[row * columns + (index_at(position.x, columns) else off_the_grid())]
 }
 
 pub fn Area.square_millimeters(self) -> F64 {
@@ -63,29 +68,70 @@ pub fn Area.add(edit self, other: Area) {
   }
 }
 
-// Adds each square whose center is within `radius` of the line from `start` to `end`, which have to
-// be different points.
-pub fn Area.add_bar(edit self, start: Vec2<F64>, end: Vec2<F64>, radius: F64) {
-  claim covers(self, old self)
+// All that's within `radius` of the line from `start` to `end`, which have to be different points.
+pub data Bar { start: Vec2<F64>, end: Vec2<F64>, radius: F64 }
 
-  first_row = index_at(min(start.y, end.y) - radius, rows)
-  last_row = index_at(max(start.y, end.y) + radius, rows)
-  for row in first_row..=last_row {
+// Whether the bar has this square's center. Only the rows and columns near the bar count, and
+// area.tests checks that they leave none of it out.
+pub spec fn is_in_bar(square: Int, bar: Bar) -> Bool {
+  opaque
+  if not (0 <= square < square_count) { return false }
+  row = square / columns
+  column = square % columns
+  bar.rows_near() is some((first_row, last_row))
+    and first_row <= row <= last_row
+    and bar.columns_near(row) is some((first_column, last_column))
+    and first_column <= column <= last_column
+    and bar.has(vec2(center_of(column, columns), center_of(row, rows)))
+}
+
+pub fn Area.add_bar(edit self, bar: Bar) {
+  claim every square in 0..square_count {
+    is_in(square, self) == (is_in(square, old self) or is_in_bar(square, bar))
+  }
+
+  (first_row, last_row) = bar.rows_near() else off_the_grid()
+  for row in first_row..last_row + 1 {
+    invariant every square in 0..square_count {
+      @squares[square]
+        == ((old @squares)[square] or (square < row * columns and is_in_bar(square, bar)))
+    }
+
     y = center_of(row, rows)
-    (left, right) = x_range_between(start, end, y - radius, y + radius)
-    for column in index_at(left - radius, columns)..=index_at(right + radius, columns) {
+    (first_column, last_column) = bar.columns_near(row) else off_the_grid()
+    for column in first_column..last_column + 1 {
+      invariant every square in 0..square_count {
+        @squares[square]
+          == ((old @squares)[square]
+            or (square < row * columns + column and is_in_bar(square, bar)))
+      }
+
       square = row * columns + column
       if @squares[square] { continue }
-      @squares[square] = is_within(vec2(center_of(column, columns), y), start, end, radius)
+      @squares[square] = bar.has(vec2(center_of(column, columns), y))
     }
   }
 }
 
-// Returns the row or column that a coordinate is in, of the `count` that the grid has.
-fn index_at(coordinate: F64, count: Size) -> Int {
-  ((coordinate / square_size).floor() + F64(count / 2)).to_int(0, count - 1)
-    else panic("a shape is off the grid")
+// Returns the first and last rows that the bar reaches.
+fn Bar.rows_near(self) -> (Int, Int)? {
+  first = try index_at(min(@start.y, @end.y) - @radius, rows)
+  (first, try index_at(max(@start.y, @end.y) + @radius, rows))
 }
+
+// Returns the first and last columns that the bar may reach in a row.
+fn Bar.columns_near(self, row: Int) -> (Int, Int)? {
+  y = center_of(row, rows)
+  (left, right) = x_range_between(@start, @end, y - @radius, y + @radius)
+  (try index_at(left - @radius, columns), try index_at(right + @radius, columns))
+}
+
+// Returns the row or column that a coordinate is in, of the `count` that the grid has.
+fn index_at(coordinate: F64, count: Size) -> Int? {
+  ((coordinate / square_size).floor() + F64(count / 2)).to_int(0, count - 1)
+}
+
+fn off_the_grid() -> never { panic("a shape is off the grid") }
 
 fn center_of(index: Int, count: Size) -> F64 { (F64(index - count / 2) + 0.5) * square_size }
 
@@ -98,8 +144,8 @@ fn x_range_between(start: Vec2<F64>, end: Vec2<F64>, low: F64, high: F64) -> (F6
   (min(at_low, at_high), max(at_low, at_high))
 }
 
-fn is_within(position: Vec2<F64>, start: Vec2<F64>, end: Vec2<F64>, radius: F64) -> Bool {
-  span = end - start
-  fraction = ((position - start).dot(span) / span.length_squared()).clamp(0.0, 1.0)
-  (position - start.mix(end, fraction)).length_squared() <= radius * radius
+fn Bar.has(self, position: Vec2<F64>) -> Bool {
+  span = @end - @start
+  fraction = ((position - @start).dot(span) / span.length_squared()).clamp(0.0, 1.0)
+  (position - @start.mix(@end, fraction)).length_squared() <= @radius * @radius
 }

@@ -2,7 +2,7 @@ type Nearby = Int where -500 <= it <= 500
 
 fn bar(x1: F64, y1: F64, x2: F64, y2: F64) -> Area {
   var area = Area.empty()
-  area.add_bar(vec2(x1, y1), vec2(x2, y2), 30.0)
+  area.add_bar(Bar { start: vec2(x1, y1), end: vec2(x2, y2), radius: 30.0 })
   area
 }
 

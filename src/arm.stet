@@ -3,7 +3,7 @@ import ./area { Area, are_apart, covers }
 import ./kinematics { Pose, Stance, bends }
 import ./layout { Point, Side }
 import ./plan { Goal, serves }
-import ./sweep { Move, footprint }
+import ./sweep { Move, footprint, is_footprint }
 
 pub type Activity =
   | idle
@@ -21,6 +21,7 @@ pub type Arm {
       and every move in options { serves(move.path, @stance, goal) }
     :moving(goal, move, _) => serves(move.path, @stance, goal) and covers(@reserved, move.swept)
   }
+  claim if @activity is not :moving(..) { is_footprint(@reserved, @stance.side, @stance.pose) }
 
 pub fn Arm.at_home(side: Side) -> Arm {
   stance = Stance.home(side)

@@ -1,4 +1,5 @@
 import vectors { vec2 }
+import ./area { Bar }
 import ./kinematics { Bend }
 import ./samples { point }
 
@@ -11,7 +12,7 @@ fn aimed_at_middle() -> Arm {
 
 fn post_at(x: F64, y: F64) -> Area {
   var post = Area.empty()
-  post.add_bar(vec2(x, y), vec2(x + 1.0, y), 10.0)
+  post.add_bar(Bar { start: vec2(x, y), end: vec2(x + 1.0, y), radius: 10.0 })
   post
 }
 

@@ -3,7 +3,7 @@
 // A sweep is the union of the arm's footprints at poses along its path. The footprints are drawn
 // wide enough to cover what happens between those poses. A standing arm's is just as wide, so an
 // arm that has stopped beside the other can always leave the way it came.
-import ./area { Area, covers }
+import ./area { Area, Bar, covers, is_in, is_in_bar, square_count }
 import ./kinematics { Pose, to_radians }
 import ./layout { Side, forearm_length, link_radius, upper_arm_length }
 import ./path { Leg, Path }
@@ -15,6 +15,18 @@ const max_travel = 4.0
 // its square's center. The last term is for the rounding of angles.
 const drawn_radius = link_radius + max_travel / 2.0 + area.square_size * 0.71 + 0.1
 
+// Whether either link of that arm, in that pose, is drawn on the square.
+pub spec fn is_under(square: Int, side: Side, pose: Pose) -> Bool {
+  opaque
+  arm = pose.skeleton(side)
+  is_in_bar(square, Bar { start: arm.base, end: arm.elbow, radius: drawn_radius })
+    or is_in_bar(square, Bar { start: arm.elbow, end: arm.gripper, radius: drawn_radius })
+}
+
+pub spec fn is_footprint(covered: Area, side: Side, pose: Pose) -> Bool {
+  every square in 0..square_count { is_in(square, covered) == is_under(square, side, pose) }
+}
+
 // A path, with the area that it needs while it's followed and the area that it needs afterward.
 // They're frozen because they're large, and every command works on a copy of the cell.
 pub type Move {
@@ -23,6 +35,7 @@ pub type Move {
   pub readonly at_end: Frozen<Area>,
 }
   claim covers(@swept, @at_end)
+  claim is_footprint(@at_end, @path.to.side, @path.to.pose)
 
 pub fn Move.along(take path: Path) -> Move {
   claim result.path.value == path
@@ -36,6 +49,8 @@ pub fn Move.along(take path: Path) -> Move {
 }
 
 pub fn footprint(side: Side, pose: Pose) -> Area {
+  claim is_footprint(result, side, pose)
+
   var covered = Area.empty()
   draw_pose(edit covered, side, pose)
   covered
@@ -57,9 +72,11 @@ fn longest_travel(leg: Leg) -> F64 {
 }
 
 fn draw_pose(edit covered: Area, side: Side, pose: Pose) {
-  claim covers(covered, old covered)
+  claim every square in 0..square_count {
+    is_in(square, covered) == (is_in(square, old covered) or is_under(square, side, pose))
+  }
 
-  skeleton = pose.skeleton(side)
-  covered.add_bar(skeleton.base, skeleton.elbow, drawn_radius)
-  covered.add_bar(skeleton.elbow, skeleton.gripper, drawn_radius)
+  arm = pose.skeleton(side)
+  covered.add_bar(Bar { start: arm.base, end: arm.elbow, radius: drawn_radius })
+  covered.add_bar(Bar { start: arm.elbow, end: arm.gripper, radius: drawn_radius })
 }
