@@ -19,7 +19,9 @@ pub type Arm {
     :idle => true
     :waiting(goal, options) => options.size > 0
       and every move in options { serves(move.path, @stance, goal) }
-    :moving(goal, move, _) => serves(move.path, @stance, goal) and covers(@reserved, move.swept)
+    :moving(goal, move, _) => serves(move.path, @stance, goal)
+      and covers(@reserved, move.swept)
+      and covers(move.swept, @reserved)
   }
   claim if @activity is not :moving(..) { is_footprint(@reserved, @stance.side, @stance.pose) }
 

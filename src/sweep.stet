@@ -27,6 +27,18 @@ pub spec fn is_footprint(covered: Area, side: Side, pose: Pose) -> Bool {
   every square in 0..square_count { is_in(square, covered) == is_under(square, side, pose) }
 }
 
+pub spec fn has_footprint(covered: Area, side: Side, pose: Pose) -> Bool {
+  every square in 0..square_count {
+    if is_under(square, side, pose) { is_in(square, covered) }
+  }
+}
+
+// Whether the square is under the arm at one of the poses that are drawn for a leg.
+spec fn is_passed_over(square: Int, side: Side, leg: Leg) -> Bool {
+  steps = steps_in(leg)
+  any step in 0..steps { is_under(square, side, leg.pose_at(step, steps)) }
+}
+
 // A path, with the area that it needs while it's followed and the area that it needs afterward.
 // They're frozen because they're large, and every command works on a copy of the cell.
 pub type Move {
@@ -34,8 +46,17 @@ pub type Move {
   pub readonly swept: Frozen<Area>,
   pub readonly at_end: Frozen<Area>,
 }
-  claim covers(@swept, @at_end)
   claim is_footprint(@at_end, @path.to.side, @path.to.pose)
+
+  // The sweep has the arm at its start, along every leg and at its end, and has nothing else.
+  claim has_footprint(@swept, @path.from.side, @path.from.pose)
+  claim every square in 0..square_count {
+    is_in(square, @swept)
+      == (is_in(square, @at_end)
+        or any leg in @path.legs { is_passed_over(square, @path.from.side, leg) })
+  }
+
+  claim covers(@swept, @at_end)
 
 pub fn Move.along(take path: Path) -> Move {
   claim result.path.value == path
@@ -43,8 +64,17 @@ pub fn Move.along(take path: Path) -> Move {
   side = path.from.side
   at_end = footprint(side, path.to.pose)
   var swept = copy at_end
-  for leg in path.legs { draw_leg(edit swept, side, leg) }
+  for index, leg in path.legs {
+    invariant every square in 0..square_count {
+      is_in(square, swept)
+        == (is_in(square, at_end)
+          or any done in 0..index { is_passed_over(square, side, path.legs[done]) })
+    }
 
+    draw_leg(edit swept, side, leg)
+  }
+
+  prove path.legs[0].pose_at(0, steps_in(path.legs[0])) == path.from.pose
   Move { path: Frozen.of(path), swept: Frozen.of(swept), at_end: Frozen.of(at_end) }
 }
 
@@ -58,10 +88,28 @@ pub fn footprint(side: Side, pose: Pose) -> Area {
 
 // Leaves out the leg's last pose, which is the next leg's first or the end of the path.
 fn draw_leg(edit covered: Area, side: Side, leg: Leg) {
-  claim covers(covered, old covered)
+  claim every square in 0..square_count {
+    is_in(square, covered) == (is_in(square, old covered) or is_passed_over(square, side, leg))
+  }
 
-  steps = (longest_travel(leg) / max_travel).ceil().to_int() else panic("a length isn't a number")
-  for step in 0..steps { draw_pose(edit covered, side, leg.pose_at(step, steps)) }
+  steps = steps_in(leg)
+  for step in 0..steps {
+    invariant every square in 0..square_count {
+      is_in(square, covered)
+        == (is_in(square, old covered)
+          or any done in 0..step { is_under(square, side, leg.pose_at(done, steps)) })
+    }
+
+    draw_pose(edit covered, side, leg.pose_at(step, steps))
+  }
+}
+
+// Returns how many poses are drawn for a leg.
+fn steps_in(leg: Leg) -> Int {
+  claim never panics
+  claim 1 <= result <= 2000
+
+  max((longest_travel(leg) / max_travel).ceil().to_int() else panic("a length isn't a number"), 1)
 }
 
 // Returns a limit on how far any point of the arm travels: each joint's turn, times the most that
