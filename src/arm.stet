@@ -3,7 +3,7 @@ import ./area { Area, are_apart, covers }
 import ./kinematics { Pose, Stance, bends }
 import ./layout { Point, Side }
 import ./plan { Goal, serves }
-import ./sweep { Move, footprint, is_footprint }
+import ./sweep { Move, footprint, has_room_for, is_footprint }
 
 pub type Activity =
   | idle
@@ -32,12 +32,18 @@ pub fn Arm.at_home(side: Side) -> Arm {
 
 // `now` can't be before the start of the arm's move.
 pub fn Arm.pose(self, now: MonotonicTime) -> Pose {
+  claim has_room_for(@reserved, @stance.side, result)
+  claim match @activity {
+    :moving(_, move, since) => result == move.path.pose_at(now - since)
+    :idle | :waiting(..) => result == @stance.pose
+  }
+
   // Only a joint move ever takes the elbow off its side.
   claim if @activity is not :moving(Goal { route: :joints(_), .. }, _, _) {
     bends(result, @stance.bend)
   }
 
-  if @activity is :moving(_, move, since) { move.path.pose_at(now - since) } else { @stance.pose }
+  if @activity is :moving(_, move, since) { move.pose_at(now - since) } else { @stance.pose }
 }
 
 pub fn Arm.goal(self) -> Goal? {

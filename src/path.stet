@@ -28,13 +28,14 @@ pub spec fn is_partway(pose: Pose, leg: Leg, step: Int, steps: Int) -> Bool {
     and has_turned(pose.elbow - leg.from.elbow, leg.to.elbow - leg.from.elbow, step, steps)
 }
 
-spec fn has_turned(so_far: Int, whole: Int, step: Int, steps: Int) -> Bool {
+pub spec fn has_turned(so_far: Int, whole: Int, step: Int, steps: Int) -> Bool {
   -steps < so_far * steps - whole * step < steps
 }
 
 // Returns the pose after `step` of `steps` equal parts of the leg.
 pub fn Leg.pose_at(self, step: Int, steps: Int) -> Pose {
   require 0 <= step <= steps, steps > 0
+  claim never panics
   claim is_partway(result, self, step, steps)
   claim if step == 0 { result == @from }
   claim if step == steps { result == @to }
@@ -48,10 +49,11 @@ pub fn Leg.pose_at(self, step: Int, steps: Int) -> Pose {
 // Both ends are treated alike, so that a path and its reverse pass through the very same poses.
 fn between(from: Angle, to: Angle, step: Int, steps: Int) -> Angle {
   require 0 <= step <= steps, steps > 0
+  claim never panics  // So the result is within the joint's limits.
   claim min(from, to) <= result <= max(from, to)
   claim has_turned(result - from, to - from, step, steps)
 
-  (from * (steps - step) + to * step) / steps
+  Int((i128(from) * (steps - step) + i128(to) * step) / steps)
 }
 
 pub type Path {
@@ -149,6 +151,11 @@ pub fn Path.pose_at(self, elapsed: Duration) -> Pose {
   claim every index, leg in @legs {
     into = elapsed.micros() - time_for(@legs[..index])
     if 0 <= into < leg.duration.micros() { is_partway(result, leg, into, leg.duration.micros()) }
+  }
+
+  claim result == @to.pose or any index, leg in @legs {
+    into = elapsed.micros() - time_for(@legs[..index])
+    0 <= into < leg.duration.micros() and is_partway(result, leg, into, leg.duration.micros())
   }
 
   // The elbow never flips during a straight move, or even comes close to it.

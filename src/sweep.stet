@@ -3,10 +3,12 @@
 // A sweep is the union of the arm's footprints at poses along its path. The footprints are drawn
 // wide enough to cover what happens between those poses. A standing arm's is just as wide, so an
 // arm that has stopped beside the other can always leave the way it came.
-import ./area { Area, Bar, covers, is_in, is_in_bar, square_count }
+part proofs/sweep
+
+import ./area { Area, Bar, are_apart, covers, is_in, is_in_bar, square_count }
 import ./kinematics { Pose, to_radians }
 import ./layout { Side, forearm_length, link_radius, upper_arm_length }
-import ./path { Leg, Path }
+import ./path { Leg, Path, has_turned, is_partway, time_for }
 
 // No point of an arm travels further than this, in millimeters, from one drawn pose to the next.
 const max_travel = 4.0
@@ -30,6 +32,37 @@ pub spec fn is_footprint(covered: Area, side: Side, pose: Pose) -> Bool {
 pub spec fn has_footprint(covered: Area, side: Side, pose: Pose) -> Bool {
   every square in 0..square_count {
     if is_under(square, side, pose) { is_in(square, covered) }
+  }
+}
+
+// A limit on how far any point of the arm travels between two poses. It counts millidegrees times
+// millimeters, and 57,296 of those are a millimeter.
+spec fn travel(from: Pose, to: Pose) -> Int {
+  (to.shoulder - from.shoulder).abs() * 550 + (to.elbow - from.elbow).abs() * 250
+}
+
+// Whether the arm is within 2.1 mm of where it would be in the pose `drawn`. The footprint of that
+// pose is wide enough to hold it then, as sweep.tests checks.
+pub spec fn is_close(pose: Pose, drawn: Pose) -> Bool { travel(pose, drawn) <= 120_000 }
+
+pub spec fn has_room_for(covered: Area, side: Side, pose: Pose) -> Bool {
+  any drawn: Pose {
+    is_close(pose, drawn) and has_footprint(covered, side, drawn)
+  }
+}
+
+// Whether each arm is close to a footprint, and those two have no square in common.
+pub spec fn are_clear(left: Pose, right: Pose) -> Bool {
+  any drawn_left: Pose {
+    is_close(left, drawn_left) and any drawn_right: Pose {
+      is_close(right, drawn_right) and share_no_square(drawn_left, drawn_right)
+    }
+  }
+}
+
+spec fn share_no_square(left: Pose, right: Pose) -> Bool {
+  every square in 0..square_count {
+    not (is_under(square, :left, left) and is_under(square, :right, right))
   }
 }
 
@@ -78,6 +111,24 @@ pub fn Move.along(take path: Path) -> Move {
   Move { path: Frozen.of(path), swept: Frozen.of(swept), at_end: Frozen.of(at_end) }
 }
 
+pub fn Move.pose_at(self, elapsed: Duration) -> Pose {
+  require elapsed >= 0s
+  claim result == @path.pose_at(elapsed)
+
+  // The arm doesn't leave its sweep between the poses that were drawn.
+  claim has_room_for(@swept, @path.from.side, result)
+
+  pose = @path.pose_at(elapsed)
+  prove every index, leg in @path.legs {
+    into = elapsed.micros() - time_for(@path.legs[..index])
+    if 0 <= into < leg.duration.micros() { has_room_for(@swept, @path.from.side, pose) }
+  } by {
+    sweep_has_room(self, index, pose, elapsed.micros() - time_for(@path.legs[..index]))
+  }
+
+  pose
+}
+
 pub fn footprint(side: Side, pose: Pose) -> Area {
   claim is_footprint(result, side, pose)
 
@@ -107,7 +158,7 @@ fn draw_leg(edit covered: Area, side: Side, leg: Leg) {
 // Returns how many poses are drawn for a leg.
 fn steps_in(leg: Leg) -> Int {
   claim never panics
-  claim 1 <= result <= 2000
+  claim result >= 1 and travel(leg.from, leg.to) <= result * 230_000
 
   max((longest_travel(leg) / max_travel).ceil().to_int() else panic("a length isn't a number"), 1)
 }

@@ -1,6 +1,6 @@
 import random
 import vectors { Vec2, vec2 }
-import ./kinematics { Stance }
+import ./kinematics { Angle, Stance }
 import ./samples { any_path, point }
 
 // Returns points on the edge of an arm's body, which reaches 25 mm from its links' center lines.
@@ -22,6 +22,28 @@ fn outline(side: Side, pose: Pose) -> List<Vec2<F64>> {
   }
 
   points
+}
+
+// The proofs stop at `is_close`, so this is what ties them to the arm's body.
+test "a footprint holds the arm in every pose that's close to it" (seed: Int, side: Side) {
+  var rng = random.new(seed)
+  for _ in 0..10 {
+    drawn = Pose { shoulder: rng.below(300_001) - 150_000, elbow: rng.below(300_001) - 150_000 }
+    covered = footprint(side, drawn)
+    for shoulder_turn in -218..=218 by 109 {
+      most = (120_000 - shoulder_turn.abs() * 550) / 250
+      for elbow_turn in [-most, 0, most] {
+        shoulder = Angle.of(drawn.shoulder + shoulder_turn) else continue
+        elbow = Angle.of(drawn.elbow + elbow_turn) else continue
+        expect outline(side, Pose { shoulder, elbow }).all(at => covered.has(at))
+      }
+    }
+  }
+}
+
+test "a footprint is wide enough for a close pose, even at the corner of a square" {
+  expect drawn_radius > 25.0 + to_radians(120_000) + 2.5 * 2.0.sqrt()
+  expect (upper_arm_length + forearm_length, forearm_length) == (550.0, 250.0)  // as in `travel`
 }
 
 test "an arm stays inside its swept area at every moment" (

@@ -8,6 +8,7 @@ import ./kinematics { Pose }
 import ./layout { Point, Side }
 import ./plan { Goal }
 import ./refusal { Refusal }
+import ./sweep { apart_is_clear, are_clear }
 
 pub type Traffic {
   pub readonly left: Arm,
@@ -18,6 +19,11 @@ pub type Traffic {
   claim are_apart(@left.reserved, @right.reserved)
   claim waits_only_for(@left, @right.reserved) and waits_only_for(@right, @left.reserved)
   claim not (@left.activity is :waiting(..) and @right.activity is :waiting(..))
+  claim is_on_time(@left, @now) and is_on_time(@right, @now)
+
+spec fn is_on_time(arm: Arm, now: MonotonicTime) -> Bool {
+  if arm.activity is :moving(_, _, since) { since <= now }
+}
 
 pub fn Traffic.new(now: MonotonicTime) -> Traffic {
   left = Arm.at_home(:left)
@@ -31,6 +37,13 @@ pub fn Traffic.arm(self, side: Side) -> read Arm {
 }
 
 pub fn Traffic.pose(self, side: Side) -> Pose { @arm(side).pose(@now) }
+
+// The arms never touch, at any time that the cell has been brought up to.
+pub proof fn arms_never_touch(traffic: Traffic) {
+  claim are_clear(traffic.pose(:left), traffic.pose(:right))
+
+  apart_is_clear(traffic.left.reserved, traffic.right.reserved)
+}
 
 // Returns the next time at which something changes by itself.
 pub fn Traffic.next_arrival(self) -> MonotonicTime? {
