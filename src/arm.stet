@@ -54,6 +54,11 @@ pub fn Arm.goal(self) -> Goal? {
 }
 
 pub fn Arm.arrival(self) -> MonotonicTime? {
+  claim match @activity {
+    :moving(_, move, since) => result == since + move.path.duration()
+    :idle | :waiting(..) => result is none
+  }
+
   if @activity is :moving(_, move, since) { since + move.path.duration() } else { none }
 }
 
@@ -85,11 +90,21 @@ pub fn Arm.aim(edit self, goal: Goal) {
   @activity = :waiting(goal, plan.options(@stance, goal))
 }
 
+pub spec fn first_clear(options: [Move], obstacle: Area) -> Move? {
+  options.first_where(move => are_apart(move.swept, obstacle))
+}
+
 // If the arm is waiting, this starts the best of its options that's clear of `obstacle`.
 pub fn Arm.start_if_clear(edit self, obstacle: Area, now: MonotonicTime) {
   claim waits_only_for(self, obstacle)
   claim covers(@reserved, old @reserved)
   claim if are_apart(old @reserved, obstacle) { are_apart(@reserved, obstacle) }
+  claim if old @activity is :waiting(goal, options)
+      and first_clear(options, obstacle) is some(move) {
+    @activity == :moving(goal, move, now) and @stance == old @stance
+  } else {
+    identical(self, old self)
+  }
 
   :waiting(goal, options) = @activity else return
   move = options.first_where(option => not option.swept.overlaps(obstacle)) else return

@@ -3,7 +3,7 @@ import ./layout { Point, Side }
 import ./parts { Name, Parts }
 import ./plan { Goal }
 import ./refusal { Refusal }
-import ./traffic { Traffic }
+import ./traffic { Traffic, keeps_time }
 
 pub type Cell { pub readonly traffic: Traffic, pub readonly parts: Frozen<Parts>, taken: Set<Side> }
 
@@ -13,6 +13,10 @@ pub fn Cell.new(now: MonotonicTime) -> Cell {
 
 pub fn Cell.advance(edit self, now: MonotonicTime) {
   claim identical(@parts, old @parts) and identical(@taken, old @taken)
+  claim @traffic.now == now
+  claim every side: Side {
+    keeps_time((old @traffic).arm(side), (old @traffic).arm(side.other()), @traffic.arm(side), now)
+  }
 
   @traffic.advance(now)
 }

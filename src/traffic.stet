@@ -3,12 +3,12 @@
 // No timer runs. `advance` replays the arrivals up to a given time, and starts a waiting move at
 // the very moment that its way cleared, so the outcome doesn't depend on when it's called.
 import ./area { are_apart }
-import ./arm { Arm, waits_only_for }
+import ./arm { Arm, first_clear, waits_only_for }
 import ./kinematics { Pose }
 import ./layout { Point, Side }
 import ./plan { Goal }
 import ./refusal { Refusal }
-import ./sweep { apart_is_clear, are_clear }
+import ./sweep { Move, apart_is_clear, are_clear }
 
 pub type Traffic {
   pub readonly left: Arm,
@@ -21,8 +21,9 @@ pub type Traffic {
   claim not (@left.activity is :waiting(..) and @right.activity is :waiting(..))
   claim is_on_time(@left, @now) and is_on_time(@right, @now)
 
+// A move has begun by now, and its arrival isn't overdue.
 spec fn is_on_time(arm: Arm, now: MonotonicTime) -> Bool {
-  if arm.activity is :moving(_, _, since) { since <= now }
+  if arm.activity is :moving(_, move, since) { since <= now <= since + move.path.duration() }
 }
 
 pub fn Traffic.new(now: MonotonicTime) -> Traffic {
@@ -33,6 +34,8 @@ pub fn Traffic.new(now: MonotonicTime) -> Traffic {
 }
 
 pub fn Traffic.arm(self, side: Side) -> read Arm {
+  claim result.stance.side == side
+
   if side is :left { @left } else { @right }
 }
 
@@ -47,6 +50,11 @@ pub proof fn arms_never_touch(traffic: Traffic) {
 
 // Returns the next time at which something changes by itself.
 pub fn Traffic.next_arrival(self) -> MonotonicTime? {
+  claim result == match (@left.arrival(), @right.arrival()) {
+    (some(left), some(right)) => some(min(left, right))
+    (left, right) => left else right
+  }
+
   Side.all.filter_map(side => @arm(side).arrival()).min()
 }
 
@@ -61,9 +69,39 @@ spec fn carries_on(before: Arm, after: Arm) -> Bool {
   }
 }
 
+// Whether an arm that was `before` is `after` at `now`. A move ends no sooner and no later than its
+// path does, and one that's waiting starts at the moment that the other arm arrives clear of it.
+pub spec fn keeps_time(before: Arm, other: Arm, after: Arm, now: MonotonicTime) -> Bool {
+  if before.activity is :moving(_, move, since) { return follows(after, move, since, now) }
+  if before.activity is :waiting(_, options)
+      and other.activity is :moving(_, blocking, since)
+      and since + blocking.path.duration() <= now
+      and first_clear(options, blocking.at_end) is some(move) {
+    return follows(after, move, since + blocking.path.duration(), now)
+  }
+
+  after == before
+}
+
+spec fn follows(arm: Arm, move: Move, since: MonotonicTime, now: MonotonicTime) -> Bool {
+  if now < since + move.path.duration() {
+    arm.activity is :moving(_, followed, started) and followed == move and started == since
+  } else {
+    arm.activity is :idle and arm.stance == move.path.to
+  }
+}
+
 pub fn Traffic.advance(edit self, now: MonotonicTime) {
   require now >= @now
   claim carries_on(old @left, @left) and carries_on(old @right, @right)
+  claim keeps_time(old @left, old @right, @left, now)
+  claim keeps_time(old @right, old @left, @right, now)
+
+  // No arrival is left overdue, so whoever waits for the next one has some time to sleep.
+  claim @now == now
+  claim every side: Side {
+    if @arm(side).arrival() is some(arrival) { arrival > now }
+  }
 
   // An arrival can start the other arm's move, and that may be over by now too.
   arrive_if_due(edit @left, edit @right, now)

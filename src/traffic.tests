@@ -144,6 +144,18 @@ test "whatever they're told, the arms never touch or jump" (seed: Int) {
   }
 }
 
+test "how often the cell is looked at makes no difference" (seed: Int) {
+  var rng = random.new(seed), traffic = at_start()
+  for _ in 0..8 {
+    traffic.jostle(edit rng)
+    end = traffic.now + rng.below(3000) * 1ms
+    var watched = copy traffic
+    while watched.now < end { watched.advance(min(watched.now + 70ms, end)) }
+    traffic.advance(end)
+    expect traffic == watched
+  }
+}
+
 test "a move waits for a standing arm only if it would come within 13 mm of it" (seed: Int) {
   var rng = random.new(seed), traffic = at_start()
   for _ in 0..20 {
