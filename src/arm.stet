@@ -47,6 +47,9 @@ pub fn Arm.pose(self, now: MonotonicTime) -> Pose {
 }
 
 pub fn Arm.goal(self) -> Goal? {
+  claim (result is none) == (@activity is :idle)
+  claim if @activity is :waiting(goal, _) | :moving(goal, _, _) { result == goal }
+
   match @activity {
     :idle => none
     :waiting(goal, _) | :moving(goal, _, _) => goal

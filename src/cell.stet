@@ -1,18 +1,40 @@
 // The state that all callers share. Nothing here waits or reads the clock.
+import ./arm { Arm }
 import ./layout { Point, Side }
-import ./parts { Name, Parts }
+import ./parts { Name, Parts, only_changed, was_picked, was_placed }
 import ./plan { Goal }
 import ./refusal { Refusal }
 import ./traffic { Traffic, keeps_time }
 
 pub type Cell { pub readonly traffic: Traffic, pub readonly parts: Frozen<Parts>, taken: Set<Side> }
+  // Only a command moves a part, and only joining or leaving changes who has an arm.
+  claim every method except [obey] { identical(@parts, old @parts) }
+  claim every method except [join, leave] { identical(@taken, old @taken) }
+
+  // Only time moves an arm.
+  claim every method except [advance] {
+    @traffic.now == old @traffic.now
+      and stays_put(old @traffic.left, @traffic.left, @traffic.now)
+      and stays_put(old @traffic.right, @traffic.right, @traffic.now)
+  }
+
+// A move that has started is left alone, and a new one starts now, from where the arm stands.
+spec fn stays_put(before: Arm, after: Arm, now: MonotonicTime) -> Bool {
+  if before.activity is :moving(..) { return after == before }
+  after.stance == before.stance and if after.activity is :moving(_, _, since) { since == now }
+}
 
 pub fn Cell.new(now: MonotonicTime) -> Cell {
+  claim result.parts.places.is_empty() and result.taken.is_empty()
+  claim every side: Side {
+    result.traffic.arm(side).activity is :idle
+      and result.traffic.arm(side).stance.point == side.home
+  }
+
   Cell { traffic: Traffic.new(now), parts: Frozen.of(Parts.new()), taken: Set() }
 }
 
 pub fn Cell.advance(edit self, now: MonotonicTime) {
-  claim identical(@parts, old @parts) and identical(@taken, old @taken)
   claim @traffic.now == now
   claim every side: Side {
     keeps_time((old @traffic).arm(side), (old @traffic).arm(side.other()), @traffic.arm(side), now)
@@ -25,6 +47,7 @@ pub fn Cell.has_caller(self, side: Side) -> Bool { @taken.has(side) }
 
 pub fn Cell.join(edit self, side: Side) {
   claim fails == (old self).has_caller(side)
+  claim identical(@traffic, old @traffic)
   claim @has_caller(side) and @has_caller(side.other()) == (old self).has_caller(side.other())
 
   if not @taken.add(side) { fail Refusal.arm_taken(side) }
@@ -34,7 +57,6 @@ pub fn Cell.leave(edit self, side: Side) {
   // An arm never sets off after its caller has gone.
   claim @traffic.arm(side).activity is not :waiting(..)
   claim identical(@traffic.arm(side.other()), (old @traffic).arm(side.other()))
-  claim identical(@parts, old @parts)
   claim not @has_caller(side) and @has_caller(side.other()) == (old self).has_caller(side.other())
 
   @taken.swap_remove(side)
@@ -44,10 +66,38 @@ pub fn Cell.leave(edit self, side: Side) {
 // What only an arm's own caller may ask for.
 pub type Command = move(Goal) | home | cancel | pick | place | add(Name, Point) | remove(Name)
 
+// All that a command does.
+spec fn was_obeyed(before: Cell, after: Cell, side: Side, command: Command) -> Bool {
+  arm = after.traffic.arm(side)
+  same_parts = identical(after.parts, before.parts)
+  same_arms = identical(after.traffic, before.traffic)
+  match command {
+    :move(goal) => same_parts and arm.goal() == goal
+    :home => {
+      home = if side is :left { Point { x: -350, y: 350 } } else { Point { x: 350, y: -350 } }
+      same_parts and arm.goal() == Goal { target: home, route: :joints(:cw) }
+    }
+    :cancel => same_parts and arm.activity is :idle
+    :pick => same_arms
+      and arm.activity is :idle
+      and was_picked(before.parts, after.parts, side, arm.stance.point)
+    :place => same_arms
+      and arm.activity is :idle
+      and was_placed(before.parts, after.parts, side, arm.stance.point)
+    :add(name, center) => same_arms
+      and not before.parts.places.has(name)
+      and after.parts.places.get(name) == :table(center)
+      and only_changed(before.parts, after.parts, name)
+    :remove(name) => same_arms
+      and before.parts.places.get(name) is some(:table(_))
+      and not after.parts.places.has(name)
+      and only_changed(before.parts, after.parts, name)
+  }
+}
+
 pub fn Cell.obey(edit self, side: Side, command: Command) {
   claim if fails { identical(self, old self) }
-  claim identical(@taken, old @taken)
-  claim if succeeds and command is :move(goal) { @traffic.arm(side).goal() == goal }
+  claim if succeeds { was_obeyed(old self, self, side, command) }
 
   // A caller can't move the other arm, or change what it holds.
   claim identical(@traffic.arm(side.other()), (old @traffic).arm(side.other()))

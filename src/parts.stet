@@ -52,7 +52,13 @@ fn clash(a: Place, b: Place) -> Bool {
 
 fn squared_distance(a: Point, b: Point) -> Int { (a.x - b.x).pow(2) + (a.y - b.y).pow(2) }
 
+spec fn is_within(a: Point, b: Point, distance: Int) -> Bool {
+  (a.x - b.x) * (a.x - b.x) + (a.y - b.y) * (a.y - b.y) <= distance * distance
+}
+
 fn is_in_grasp(place: Place, gripper: Point) -> Bool {
+  claim result == (place is :table(center) and is_within(center, gripper, 10))
+
   place is :table(center) and squared_distance(center, gripper) <= grasp_distance.pow(2)
 }
 
@@ -71,7 +77,11 @@ fn Parts.find(self, matches: pure fn(Place) -> Bool) -> Name? {
   none
 }
 
-pub fn Parts.held_by(self, side: Side) -> Name? { @find(place => place == :gripper(side)) }
+pub fn Parts.held_by(self, side: Side) -> Name? {
+  claim every name: Name { (result == name) == (@places.get(name) == :gripper(side)) }
+
+  @find(place => place == :gripper(side))
+}
 
 fn Parts.check_room(self, center: Point) {
   if not is_supported(:table(center)) { fail Refusal.off_table }
@@ -83,6 +93,21 @@ pub spec fn only_changed(before: Parts, after: Parts, name: Name) -> Bool {
   every other: Name {
     if other != name { after.places.get(other) == before.places.get(other) }
   }
+}
+
+// Whether one part has gone into that gripper from under it, and nothing else has changed.
+pub spec fn was_picked(before: Parts, after: Parts, side: Side, gripper: Point) -> Bool {
+  after.held_by(side) is some(name)
+    and before.places.get(name) is some(:table(center))
+    and is_within(center, gripper, 10)
+    and only_changed(before, after, name)
+}
+
+// Whether the part in that gripper is now on the table under it, and nothing else has changed.
+pub spec fn was_placed(before: Parts, after: Parts, side: Side, gripper: Point) -> Bool {
+  before.held_by(side) is some(name)
+    and after.places.get(name) == :table(gripper)
+    and only_changed(before, after, name)
 }
 
 pub fn Parts.add(edit self, name: Name, center: Point) {
@@ -111,12 +136,7 @@ pub fn Parts.remove(edit self, name: Name) {
 // Moves the part that's under a gripper into it.
 pub fn Parts.pick(edit self, side: Side, gripper: Point) {
   claim if fails { identical(self, old self) }
-  claim if succeeds {
-    @held_by(side) is some(name)
-      and (old @places).get(name) is some(was)
-      and is_in_grasp(was, gripper)
-      and only_changed(old self, self, name)
-  }
+  claim if succeeds { was_picked(old self, self, side, gripper) }
 
   if @held_by(side) is some(held) { fail Refusal.gripper_full(held) }
   name = @find(place => is_in_grasp(place, gripper)) else fail Refusal.nothing_to_pick
@@ -126,11 +146,7 @@ pub fn Parts.pick(edit self, side: Side, gripper: Point) {
 // Moves the part that's in a gripper to the table under it.
 pub fn Parts.place(edit self, side: Side, gripper: Point) {
   claim if fails { identical(self, old self) }
-  claim if succeeds {
-    (old self).held_by(side) is some(name)
-      and @places.get(name) == :table(gripper)
-      and only_changed(old self, self, name)
-  }
+  claim if succeeds { was_placed(old self, self, side, gripper) }
 
   name = @held_by(side) else fail Refusal.gripper_empty
   @check_room(gripper)

@@ -123,6 +123,9 @@ pub fn Traffic.request(edit self, side: Side, goal: Goal) {
   claim identical(@arm(side.other()), (old self).arm(side.other()))
   claim @arm(side).stance == (old self).arm(side).stance
   claim if succeeds { @arm(side).goal() == goal }
+  claim @now == old @now
+  claim if succeeds and @arm(side).activity is :moving(_, _, since) { since == @now }
+  claim if (old self).arm(side).activity is not :idle { fails :busy }
 
   other = @arm(side.other())
   var arm = copy @arm(side)
