@@ -2,7 +2,7 @@
 import ./area { Area, are_apart, covers }
 import ./kinematics { Pose, Stance, bends }
 import ./layout { Point, Side }
-import ./plan { Goal, serves }
+import ./plan { Goal, is_possible, serves }
 import ./sweep { Move, footprint, has_room_for, is_footprint }
 
 pub type Activity =
@@ -84,8 +84,9 @@ pub fn Arm.blocked_near(self, obstacle: Area) -> Point? {
 pub fn Arm.aim(edit self, goal: Goal) {
   require @activity is :idle
   claim @stance == old @stance and @reserved == old @reserved
+  claim succeeds == is_possible(@stance, goal)
   claim if succeeds {
-    @activity is :waiting(aimed, _) and aimed == goal
+    @activity == :waiting(goal, plan.options(@stance, goal))
   } else {
     @activity is :idle
   }

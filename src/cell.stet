@@ -1,10 +1,10 @@
 // The state that all callers share. Nothing here waits or reads the clock.
 import ./arm { Arm }
 import ./layout { Point, Side }
-import ./parts { Name, Parts, only_changed, was_picked, was_placed }
+import ./parts { Name, Parts, can_pick, has_room_at, only_changed, was_picked, was_placed }
 import ./plan { Goal }
 import ./refusal { Refusal }
-import ./traffic { Traffic, keeps_time }
+import ./traffic { Traffic, can_move, has_set_out, keeps_time }
 
 pub type Cell { pub readonly traffic: Traffic, pub readonly parts: Frozen<Parts>, taken: Set<Side> }
   // Only a command moves a part, and only joining or leaving changes who has an arm.
@@ -66,17 +66,37 @@ pub fn Cell.leave(edit self, side: Side) {
 // What only an arm's own caller may ask for.
 pub type Command = move(Goal) | home | cancel | pick | place | add(Name, Point) | remove(Name)
 
+spec fn home_goal(side: Side) -> Goal {
+  target = if side is :left { Point { x: -350, y: 350 } } else { Point { x: 350, y: -350 } }
+  Goal { target, route: :joints(:cw) }
+}
+
+// When a command has to be accepted. At any other time it has to be refused.
+spec fn is_valid(cell: Cell, side: Side, command: Command) -> Bool {
+  arm = cell.traffic.arm(side)
+  other = cell.traffic.arm(side.other())
+  match command {
+    :move(goal) => can_move(arm, other, goal)
+    :home => can_move(arm, other, home_goal(side))
+    :cancel => arm.activity is not :moving(..)
+    :pick => arm.activity is :idle and can_pick(cell.parts, side, arm.stance.point)
+    :place => arm.activity is :idle
+      and cell.parts.held_by(side) is not none
+      and has_room_at(cell.parts, arm.stance.point)
+    :add(name, center) => not cell.parts.places.has(name) and has_room_at(cell.parts, center)
+    :remove(name) => cell.parts.places.get(name) is some(:table(_))
+  }
+}
+
 // All that a command does.
 spec fn was_obeyed(before: Cell, after: Cell, side: Side, command: Command) -> Bool {
   arm = after.traffic.arm(side)
+  other = after.traffic.arm(side.other())
   same_parts = identical(after.parts, before.parts)
   same_arms = identical(after.traffic, before.traffic)
   match command {
-    :move(goal) => same_parts and arm.goal() == goal
-    :home => {
-      home = if side is :left { Point { x: -350, y: 350 } } else { Point { x: 350, y: -350 } }
-      same_parts and arm.goal() == Goal { target: home, route: :joints(:cw) }
-    }
+    :move(goal) => same_parts and has_set_out(arm, other, goal, after.traffic.now)
+    :home => same_parts and has_set_out(arm, other, home_goal(side), after.traffic.now)
     :cancel => same_parts and arm.activity is :idle
     :pick => same_arms
       and arm.activity is :idle
@@ -96,6 +116,7 @@ spec fn was_obeyed(before: Cell, after: Cell, side: Side, command: Command) -> B
 }
 
 pub fn Cell.obey(edit self, side: Side, command: Command) {
+  claim succeeds == is_valid(old self, side, command)
   claim if fails { identical(self, old self) }
   claim if succeeds { was_obeyed(old self, self, side, command) }
 

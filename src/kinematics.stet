@@ -73,6 +73,11 @@ pub fn solve(side: Side, position: Vec2<F64>, bend: Bend) -> Pose {
   Pose { shoulder, elbow }
 }
 
+// The proofs take `solve` at its word. kinematics.tests tries it on every target near an arm.
+pub spec fn can_reach(side: Side, position: Vec2<F64>, bend: Bend) -> Bool {
+  solve(side, position, bend) succeeds
+}
+
 // A way for one of the arms to stand still: a target, and the pose that reaches it.
 pub type Stance {
   pub readonly side: Side,
@@ -84,6 +89,7 @@ pub type Stance {
   claim solve(@side, @point.vector(), @bend) returns solved and solved == @pose
 
 pub fn Stance.at(side: Side, point: Point, bend: Bend) -> Stance {
+  claim succeeds == can_reach(side, point.vector(), bend)
   claim if succeeds {
     result.side == side and result.point == point and result.bend == bend
   }

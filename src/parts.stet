@@ -52,12 +52,13 @@ fn clash(a: Place, b: Place) -> Bool {
 
 fn squared_distance(a: Point, b: Point) -> Int { (a.x - b.x).pow(2) + (a.y - b.y).pow(2) }
 
-spec fn is_within(a: Point, b: Point, distance: Int) -> Bool {
-  (a.x - b.x) * (a.x - b.x) + (a.y - b.y) * (a.y - b.y) <= distance * distance
+// The claims have their own, so that a slip in `squared_distance` can't go unnoticed.
+spec fn distance_squared(a: Point, b: Point) -> Int {
+  (a.x - b.x) * (a.x - b.x) + (a.y - b.y) * (a.y - b.y)
 }
 
 fn is_in_grasp(place: Place, gripper: Point) -> Bool {
-  claim result == (place is :table(center) and is_within(center, gripper, 10))
+  claim result == (place is :table(center) and distance_squared(center, gripper) <= 10 * 10)
 
   place is :table(center) and squared_distance(center, gripper) <= grasp_distance.pow(2)
 }
@@ -83,7 +84,22 @@ pub fn Parts.held_by(self, side: Side) -> Name? {
   @find(place => place == :gripper(side))
 }
 
+// Whether a part there would be wholly on the table, and clear of all the others.
+pub spec fn has_room_at(parts: Parts, center: Point) -> Bool {
+  -580 <= center.x <= 580 and -380 <= center.y <= 380 and every _, place in parts.places {
+    if place is :table(other) { distance_squared(other, center) >= 40 * 40 }
+  }
+}
+
+pub spec fn can_pick(parts: Parts, side: Side, gripper: Point) -> Bool {
+  parts.held_by(side) is none and any _, place in parts.places {
+    place is :table(center) and distance_squared(center, gripper) <= 10 * 10
+  }
+}
+
 fn Parts.check_room(self, center: Point) {
+  claim succeeds == has_room_at(self, center)
+
   if not is_supported(:table(center)) { fail Refusal.off_table }
   if @find(place => clash(place, :table(center))) is some(name) { fail Refusal.occupied(name) }
 }
@@ -99,7 +115,7 @@ pub spec fn only_changed(before: Parts, after: Parts, name: Name) -> Bool {
 pub spec fn was_picked(before: Parts, after: Parts, side: Side, gripper: Point) -> Bool {
   after.held_by(side) is some(name)
     and before.places.get(name) is some(:table(center))
-    and is_within(center, gripper, 10)
+    and distance_squared(center, gripper) <= 10 * 10
     and only_changed(before, after, name)
 }
 
@@ -111,6 +127,7 @@ pub spec fn was_placed(before: Parts, after: Parts, side: Side, gripper: Point) 
 }
 
 pub fn Parts.add(edit self, name: Name, center: Point) {
+  claim succeeds == (not (old @places).has(name) and has_room_at(old self, center))
   claim if fails { identical(self, old self) }
   claim if succeeds {
     not (old @places).has(name) and @places.get(name) == :table(center)
@@ -135,6 +152,7 @@ pub fn Parts.remove(edit self, name: Name) {
 
 // Moves the part that's under a gripper into it.
 pub fn Parts.pick(edit self, side: Side, gripper: Point) {
+  claim succeeds == can_pick(old self, side, gripper)
   claim if fails { identical(self, old self) }
   claim if succeeds { was_picked(old self, self, side, gripper) }
 
@@ -145,6 +163,7 @@ pub fn Parts.pick(edit self, side: Side, gripper: Point) {
 
 // Moves the part that's in a gripper to the table under it.
 pub fn Parts.place(edit self, side: Side, gripper: Point) {
+  claim succeeds == ((old self).held_by(side) is not none and has_room_at(old self, gripper))
   claim if fails { identical(self, old self) }
   claim if succeeds { was_placed(old self, self, side, gripper) }
 

@@ -2,7 +2,8 @@
 //
 // As in a real controller, a path is a chain of legs, in each of which both joints turn at a steady
 // rate. A straight line is followed by making the legs short.
-import ./kinematics { Angle, Pose, Stance, bends, solve }
+import vectors { Vec2 }
+import ./kinematics { Angle, Pose, Stance, bends, can_reach, solve }
 import ./layout { Point }
 import ./refusal { Refusal }
 
@@ -85,17 +86,24 @@ pub fn Path.by_joints(from: Stance, to: Stance) -> Path {
   Path { from, to, legs: [Leg.new(from.pose, to.pose, 0s)], is_straight: false }
 }
 
+// Whether the arm can reach the target, and a point in each millimeter on the way, without a flip.
+pub spec fn can_follow_line(from: Stance, target: Point) -> Bool {
+  steps = legs_in_line(from.point, target)
+  can_reach(from.side, target.vector(), from.bend) and every step in 1..steps {
+    can_reach(from.side, point_on_line(from.point, target, step, steps), from.bend)
+  }
+}
+
 // Takes the gripper along a straight line, with the elbow bent as it is in `from`.
 pub fn Path.straight(from: Stance, target: Point) -> Path {
+  claim succeeds == can_follow_line(from, target)
   claim if succeeds {
     result.is_straight and result.from == from and result.to.point == target
   }
 
   to = end_of_line(from, target)
-  start = from.point.vector()
-  end = target.vector()
-  length = (end - start).length()
-  steps = max((length / max_line_leg).ceil().to_int() else panic("a length isn't a number"), 1)
+  steps = legs_in_line(from.point, target)
+  length = distance(from.point, target)
   shortest = Duration.from_float_seconds(length / F64(steps) / line_speed)
     else panic("a time isn't a number")
 
@@ -103,14 +111,30 @@ pub fn Path.straight(from: Stance, target: Point) -> Path {
   for step in 1..steps {
     invariant bends(pose, from.bend)
     invariant leads(legs, from.pose, pose)
+    invariant every done in 1..step {
+      can_reach(from.side, point_on_line(from.point, target, done, steps), from.bend)
+    }
 
-    next = solve(from.side, (start * F64(steps - step) + end * F64(step)) / F64(steps), from.bend)
+    next = solve(from.side, point_on_line(from.point, target, step, steps), from.bend)
     legs.push(Leg.new(pose, next, shortest))
     pose = next
   }
 
   legs.push(Leg.new(pose, to.pose, shortest))
   Path { from, to, legs, is_straight: true }
+}
+
+fn distance(start: Point, end: Point) -> F64 { (end.vector() - start.vector()).length() }
+
+fn legs_in_line(start: Point, end: Point) -> Int {
+  claim never panics
+
+  legs = (distance(start, end) / max_line_leg).ceil().to_int() else panic("a length isn't a number")
+  max(legs, 1)
+}
+
+fn point_on_line(start: Point, end: Point, step: Int, steps: Int) -> Vec2<F64> {
+  (start.vector() * F64(steps - step) + end.vector() * F64(step)) / F64(steps)
 }
 
 fn end_of_line(from: Stance, target: Point) -> Stance {

@@ -1,7 +1,7 @@
 // Turns what a caller asks for into the moves that would do it.
-import ./kinematics { Bend, Stance, home_bend }
+import ./kinematics { Bend, Stance, can_reach, home_bend }
 import ./layout { Point, Side }
-import ./path { Path }
+import ./path { Path, can_follow_line }
 import ./sweep { Move }
 
 pub type Route =
@@ -19,10 +19,30 @@ pub spec fn serves(path: Path, from: Stance, goal: Goal) -> Bool {
   }
 }
 
+pub spec fn is_possible(from: Stance, goal: Goal) -> Bool {
+  target = goal.target.vector()
+  match goal.route {
+    :joints(some(bend)) => can_reach(from.side, target, bend)
+    :joints(none) => can_reach(from.side, target, :cw) or can_reach(from.side, target, :ccw)
+    :line => can_follow_line(from, goal.target)
+  }
+}
+
 // Returns the moves that reach the goal, best first. The best leaves the elbow bent as it is.
 pub fn options(from: Stance, goal: Goal) -> List<Move> {
+  claim succeeds == is_possible(from, goal)
   claim if succeeds {
     result.size > 0 and every move in result { serves(move.path, from, goal) }
+  }
+
+  // Left to choose, the cell tries each bend that reaches, starting with the one that the elbow
+  // has.
+  claim if succeeds and goal.route is :joints(none) {
+    every bend: Bend {
+      if can_reach(from.side, goal.target.vector(), bend) {
+        result[if bend == from.bend { 0 } else { result.size - 1 }].path.to.bend == bend
+      }
+    }
   }
 
   match goal.route {

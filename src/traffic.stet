@@ -6,7 +6,7 @@ import ./area { are_apart }
 import ./arm { Arm, first_clear, waits_only_for }
 import ./kinematics { Pose }
 import ./layout { Point, Side }
-import ./plan { Goal }
+import ./plan { Goal, is_possible }
 import ./refusal { Refusal }
 import ./sweep { Move, apart_is_clear, are_clear }
 
@@ -117,6 +117,24 @@ fn arrive_if_due(edit arm: Arm, edit other: Arm, now: MonotonicTime) {
   other.start_if_clear(arm.reserved, arrival)
 }
 
+// A move is refused only if its arm is busy, it's out of reach, or both arms would be left waiting.
+pub spec fn can_move(arm: Arm, other: Arm, goal: Goal) -> Bool {
+  arm.activity is :idle
+    and is_possible(arm.stance, goal)
+    and if other.activity is :waiting(..) {
+      plan.options(arm.stance, goal) returns options
+        and first_clear(options, other.reserved) is not none
+    }
+}
+
+// Whether the arm has just set off on the best move that's clear, or waits because none is.
+pub spec fn has_set_out(arm: Arm, other: Arm, goal: Goal, now: MonotonicTime) -> Bool {
+  plan.options(arm.stance, goal) returns options and match first_clear(options, other.reserved) {
+    some(move) => arm.activity == :moving(goal, move, now)
+    none => arm.activity == :waiting(goal, options)
+  }
+}
+
 // Starts a move, or leaves it waiting for the other arm, or refuses it.
 pub fn Traffic.request(edit self, side: Side, goal: Goal) {
   claim if fails { identical(self, old self) }
@@ -124,8 +142,8 @@ pub fn Traffic.request(edit self, side: Side, goal: Goal) {
   claim @arm(side).stance == (old self).arm(side).stance
   claim if succeeds { @arm(side).goal() == goal }
   claim @now == old @now
-  claim if succeeds and @arm(side).activity is :moving(_, _, since) { since == @now }
-  claim if (old self).arm(side).activity is not :idle { fails :busy }
+  claim succeeds == can_move((old self).arm(side), (old self).arm(side.other()), goal)
+  claim if succeeds { has_set_out(@arm(side), @arm(side.other()), goal, @now) }
 
   other = @arm(side.other())
   var arm = copy @arm(side)
