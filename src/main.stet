@@ -8,11 +8,19 @@ import shared_state
 import tasks
 import server/listener
 import ./cell { Cell }
+import ./replies
 import ./talk { SharedCell }
 
 data Options is cli.Cli {
   listen: net.Address,  // where callers connect
 }
+
+// Every command comes from a connection, so the claims on `handle_connection` cover them all.
+claim never uses Cell.obey except [talk.handle_connection]
+
+// No command or status sees a cell that's out of date.
+claim before Cell.obey(_, _, _) inside talk.with_cell { Cell.advance returned _ }
+claim before replies.status(_, _) inside talk.with_cell { Cell.advance returned _ }
 
 // The exit code is 2 for a bad option, and 1 for any other failure.
 fn main() {

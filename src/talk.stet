@@ -36,6 +36,8 @@ fn with_cell<R: Owned, E>(action: pure fn(edit Cell) -> R fails E) -> R fails E 
 unique type Control { side: Side } cleanup leave(side)
 
 fn take_control(side: Side) -> Control {
+  claim if succeeds { result.side == side and Cell.join(side: side) returned _ }
+
   with_cell(cell => cell.join(side))
   Control { side }
 }
@@ -43,6 +45,8 @@ fn take_control(side: Side) -> Control {
 fn leave(side: Side) { with_cell(cell => cell.leave(side)) }
 
 fn Control.give(self, command: Command) -> Text {
+  claim before Cell.obey(_, side, given) { side == @side and given == command }
+
   with_cell(cell => {
     cell.obey(@side, command)
     replies.status(cell, @side)
@@ -50,8 +54,14 @@ fn Control.give(self, command: Command) -> Text {
 }
 
 pub fn handle_connection(edit connection: listener.Connection) {
+  // A connection commands only an arm that it has taken, and still has.
+  claim before Cell.obey(_, side, _) { Cell.join(side: side) returned _ and not Cell.leave called }
+
   var control: Control? = none
   loop {
+    invariant if control is some(held) { Cell.join(side: held.side) returned _ }
+    invariant not Cell.leave called
+
     connection.mark_idle()  // A shutdown doesn't wait for a connection that is between requests.
     line = connection.read_line(max_line_size)
     if line.trim().is_empty() { continue }
