@@ -1,5 +1,6 @@
 // These tests run the real main on a simulated network and clock, so a wait takes no time and a
 // race can be repeated.
+import random
 import tasks
 import server/scenarios { checkpoint, close, send_sigterm, wait, write_bytes, write_bytes_until }
 
@@ -322,5 +323,144 @@ test "a part that's picked and removed at once goes to one caller" with scenario
 
     expect pick.starts_with("ok") != remove.starts_with("ok")
     expect ask("guest", "parts") == if pick.starts_with("ok") { "ok bolt=left" } else { "ok" }
+  })
+}
+
+test "a part that can't be handled is refused with the reason" with scenarios {
+  with_both_arms(() => {
+    _ = run_program("left", ["add bolt -350 350", "pick", "add nut 0 0"])
+    (side, line, reason) = each(
+      ("left", "pick", "gripper_full part=bolt -- the gripper already holds a part"),
+      ("right", "pick", "nothing_to_pick -- no part is under the gripper"),
+      ("right", "place", "gripper_empty -- the gripper holds no part"),
+      ("right", "add bolt 100 100", "name_taken -- another part has that name"),
+      ("right", "add cog 39 0", "occupied part=nut -- another part is in the way"),
+      ("right", "add cog 0 381", "off_table -- the part wouldn't be wholly on the table"),
+      ("right", "remove cog", "no_part -- there's no such part"),
+    )
+
+    expect ask(side, line) == "refused {reason}"
+    expect ask("guest", "parts") == "ok bolt=left nut=0,0"
+  })
+}
+
+// A plain model of the cell, in the protocol's own words. Its arms go only to their homes and to
+// the middle, so it needs no geometry, and it's only compared once they've come to rest.
+type Model { arms: List<ModelArm>, parts: Map<Text, Text> = Map() }
+type ModelArm { side: Text, home: Text, at: Text, is_waiting: Bool = false, caller: Text? = none }
+
+const middle = "0,0"
+
+fn Model.new() -> Model {
+  homes = [("left", "-350,350"), ("right", "350,-350")]
+  Model { arms: homes.map(((side, home)) => ModelArm { side, home, at: home }) }
+}
+
+fn Model.part_at(self, place: Str) -> Text? {
+  @parts.keys().first_where(name => @parts.get(name) == place)
+}
+
+fn Model.arm_of(self, caller: Str) -> Int? { @arms.find_where(arm => arm.caller == caller) }
+
+fn Model.hang_up(edit self, caller: Str) {
+  index = @arm_of(caller) else return
+  @arms[index].caller = none
+  @arms[index].is_waiting = false
+}
+
+// Returns the reason if the line should be refused.
+fn Model.answer(edit self, caller: Str, line: Str) -> Text? {
+  words = line.words().list()
+  if words is ["control", side] {
+    if @arm_of(caller) is not none { return "has_arm" }
+    edit wanted = @arms[if side == "left" { 0 } else { 1 }]
+    if wanted.caller is not none { return "arm_taken" }
+    wanted.caller = caller
+    return none
+  }
+
+  index = @arm_of(caller) else return "no_arm"
+  arm = copy @arms[index]
+  match words {
+    ["cancel"] => @arms[index].is_waiting = false
+    ["add", name, x, y] => {
+      if @parts.has(name) { return "name_taken" }
+      if @part_at("{x},{y}") is not none { return "occupied" }
+      @parts[name] = "{x},{y}"
+    }
+    ["remove", name] => {
+      place = @parts.get(name) else return "no_part"
+      if not place.contains(",") { return "part_held" }
+      @parts.swap_remove(name)
+    }
+    _ if arm.is_waiting => return "busy"
+    ["move", "0", "0", "cw"] => @arms[index].is_waiting = true
+    ["home"] => @arms[index].at = arm.home
+    ["pick"] => {
+      if @part_at(arm.side) is not none { return "gripper_full" }
+      name = @part_at(arm.at) else return "nothing_to_pick"
+      @parts[name] = arm.side
+    }
+    ["place"] => {
+      name = @part_at(arm.side) else return "gripper_empty"
+      if @part_at(arm.at) is not none { return "occupied" }
+      @parts[name] = arm.at
+    }
+    else => panic("the model has no such command")
+  }
+
+  for mover in 0..2 {
+    if @arms[mover].is_waiting and @arms[1 - mover].at != middle {
+      @arms[mover].is_waiting = false
+      @arms[mover].at = middle
+    }
+  }
+
+  none
+}
+
+fn expect_same_cell(model: Model) {
+  replies = run_program("guest", ["status left", "status right", "parts"])
+  for index, arm in model.arms {
+    state = if arm.is_waiting { "waiting" } else { "idle" }
+    caller = if arm.caller is none { "no" } else { "yes" }
+    expect fields(replies[index], "state at holding caller")
+      == "state={state} at={arm.at} holding={model.part_at(arm.side) else "-"} caller={caller}"
+  }
+
+  parts = model.parts.map((name, place) => " {name}={place}").sorted()
+  expect replies[2] == "ok" + parts.join("")
+}
+
+// The commonest commands are listed twice. A connection that's closed comes back without an arm.
+const model_lines: List<Text> = [
+  "control left", "control right", "quit", "hang up", "cancel", "move 0 0 cw", "move 0 0 cw",
+  "home", "home", "pick", "pick", "place", "place", "add bolt 0 0", "add nut -350 350",
+  "add cog 350 -350", "add nut 0 0", "remove bolt", "remove nut",
+]
+
+test "whatever three callers send, the server agrees with a plain model" (seed: Int)
+    with scenarios {
+  with_server(() => {
+    var rng = random.new(seed), model = Model.new()
+    for _ in 0..80 {
+      caller = "caller-{rng.below(3)}"
+      is_eager = model.arm_of(caller) is none and rng.below(2) == 0
+      line = model_lines[rng.below(if is_eager { 2 } else { model_lines.size })]
+      match line {
+        "quit" => expect ask(caller, line) == "ok"
+        "hang up" => _ = ask(caller, "parts")
+        else => {
+          reason = model.answer(caller, line)
+          start = if reason is some(word) { "refused {word} " } else { "ok arm=" }
+          expect ask(caller, line).starts_with(start)
+        }
+      }
+
+      if line is "quit" | "hang up" { model.hang_up(caller) }
+      if model.arm_of(caller) is none { close(caller) }  // Left silent, it would be timed out.
+      wait(5s)
+      expect_same_cell(model)
+    }
   })
 }
