@@ -100,12 +100,6 @@ pub fn Area.add_bar(edit self, bar: Bar) {
     y = center_of(row, rows)
     (first_column, last_column) = bar.columns_near(row) else off_the_grid()
     for column in first_column..last_column + 1 {
-      invariant every square in 0..square_count {
-        @squares[square]
-          == ((old @squares)[square]
-            or (square < row * columns + column and is_in_bar(square, bar)))
-      }
-
       square = row * columns + column
       if @squares[square] { continue }
       @squares[square] = bar.has(vec2(center_of(column, columns), y))

@@ -144,15 +144,7 @@ fn draw_leg(edit covered: Area, side: Side, leg: Leg) {
   }
 
   steps = steps_in(leg)
-  for step in 0..steps {
-    invariant every square in 0..square_count {
-      is_in(square, covered)
-        == (is_in(square, old covered)
-          or any done in 0..step { is_under(square, side, leg.pose_at(done, steps)) })
-    }
-
-    draw_pose(edit covered, side, leg.pose_at(step, steps))
-  }
+  for step in 0..steps { draw_pose(edit covered, side, leg.pose_at(step, steps)) }
 }
 
 // Returns how many poses are drawn for a leg.

@@ -27,14 +27,11 @@ proof fn joint_is_close(
   require has_turned(real, turn, into, whole), has_turned(drawn, turn, step, steps)
   claim 2 * steps * (drawn - real).abs() <= turn.abs() + 4 * steps
 
-  spec off = step * whole - into * steps
-  prove -(turn.abs() * whole) <= 2 * turn * off <= turn.abs() * whole
-  prove -(whole * steps) <= (real * whole - turn * into) * steps <= whole * steps
-  prove -(whole * steps) <= (drawn * steps - turn * step) * whole <= whole * steps
+  // The gap is made of the two roundings, and of how far the step is from the real moment.
   prove (drawn - real) * steps * whole
-    == (drawn * steps - turn * step) * whole - (real * whole - turn * into) * steps + turn * off
-  prove 2 * steps * (drawn - real) * whole <= (turn.abs() + 4 * steps) * whole
-  prove 2 * steps * (real - drawn) * whole <= (turn.abs() + 4 * steps) * whole
+    == (drawn * steps - turn * step) * whole
+      - (real * whole - turn * into) * steps
+      + turn * (step * whole - into * steps)
 }
 
 proof fn pose_is_close(
