@@ -91,32 +91,54 @@ A request that's refused changes nothing, and gets `refused REASON … -- explan
 | `unknown_command`, `too_long`, `full`, `stopping` | The server then closes the connection |
 
 ## What's proved, and what's tested
-**Proved:**
-- The areas that the two arms have reserved never overlap, and a moving arm's includes its move's
-  whole swept area. That those areas contain the arms themselves is only tested.
-- At every moment of a straight move, the elbow is bent at least 10° to the side that it started on.
-- Each part is on the table or in exactly one gripper. A gripper holds at most one, and parts on
-  the table don't overlap each other or its edge. No command makes a part appear or disappear,
-  except an `add` or a `remove` that names it.
-- Both arms are never waiting, and an arm waits only while the sweep of each move that was planned
-  for it overlaps what the other has reserved.
-- A command for one arm doesn't change the other's move or what it holds, and one that's refused
-  changes nothing. An arm that has a caller can't be taken.
+The proofs stop at the trigonometry. They take three things as the code works them out: the angles
+for a point, whether a point is in reach, and an arm's *footprint*, which is the squares of the grid
+that are drawn for one pose. Those three are only tested.
 
-**Checked at run time:** no joint angle is ever beyond its limit.
+**Proved:**
+- **Room.** A standing arm reserves exactly its own footprint. A moving one reserves exactly the
+  footprints along its path, from start to end. The two arms' reserved areas never overlap. At every
+  moment each arm is within 2.1 mm of a footprint that it has reserved.
+- **Motion.** A path leads without a jump from where the arm stands to the angles for its target,
+  and the arm follows it. No joint passes its limit or turns faster than 90° a second. At every
+  moment of a straight move, the elbow is bent at least 10° to the side that it started on.
+- **Time.** A move ends when its path does, and no command interrupts it. A waiting move starts at
+  the moment that the other arm arrives clear of it. The cell is brought up to date before each
+  command and status, and no arrival is then overdue.
+- **Waiting.** Both arms are never waiting. An arm takes the first of its planned moves that's clear
+  of what the other has reserved, and waits only while none is. Unless you name a bend, each one
+  that reaches is planned, starting with the one that the elbow has.
+- **Parts.** Each part is on the table or in exactly one gripper. A gripper holds at most one, and
+  parts on the table don't overlap each other or its edge. Only `add`, `remove`, `pick` and `place`
+  change a part, and each changes just one. The last two happen only while the arm is idle, and at
+  its gripper: within 10 mm for a `pick`, and exactly for a `place`.
+- **Commands.** A move is accepted exactly when its arm is idle, its target is in reach (and for a
+  line, the points on the way) and it wouldn't leave both arms waiting. `home` is such a move, to
+  the arm's own home. `cancel`, `pick`, `place`, `add` and `remove` are accepted exactly when none
+  of the reasons above applies. A command that's refused changes nothing.
+- **Callers.** A connection commands only an arm that it has taken and still has, and an arm that
+  has a caller can't be taken. A command doesn't change the other arm's move or what it holds.
+
+**Checked at run time:** the homes are in reach and don't overlap, no shape is drawn off the grid,
+and the clock never goes back.
 
 **Only tested:**
-- The geometry. The angles put the gripper within 0.01 mm of its target, a line is followed to
-  0.1 mm, and an arm stays inside its swept area. Under random commands the arms never touch, and
-  one waits for a standing arm only if it would come within 13 mm of it.
-- The choice of bend, the timing of moves, and that a request isn't refused without cause.
-- The protocol: reading requests, wording replies, tying each connection to its own arm, callers
-  who act at once or hang up, and shutdown.
+- The angles and the reach. Every whole-millimeter target within 560 mm of a base in x and y is
+  either hit to 0.01 mm or refused for the right reason. A line is followed to 0.1 mm.
+- That a footprint holds the whole arm, even when the arm is 2.1 mm from that pose. With the proofs
+  above, this is why the arms never touch. That's also measured under random commands, as is that an
+  arm waits for a standing one only if it would come within 13 mm of it.
+- That a move takes no longer than it has to, and the speed of a line.
+- Which reason a refusal gives.
+- The protocol: reading requests, wording replies, when `wait` replies, freeing the right arm when
+  its caller leaves, callers who act at once, and shutdown. Random commands from three callers are
+  compared with a plain model.
 
 ## The code
 Each file in src/ builds on those before it.
 - **layout**, **kinematics** and **path** have the measurements, the angles, and poses over time.
 - **area** and **sweep** draw what an arm covers on a 5 mm grid, rounding outward.
+  src/proofs/ has sweep's lemmas.
 - **plan**, **arm** and **traffic** choose a move, and decide whether it starts, waits or is refused.
 - **parts** and **cell** have the parts and the callers' commands. **refusal** lists the reasons.
 - **protocol**, **replies**, **talk** and **main** are the server. Only the last two use the network or the clock.
