@@ -98,7 +98,8 @@ that are drawn for one pose. Those three are only tested.
 **Proved:**
 - **Room.** A standing arm reserves exactly its own footprint. A moving one reserves exactly the
   footprints along its path, from start to end. The two arms' reserved areas never overlap. At every
-  moment each arm is within 2.1 mm of a footprint that it has reserved.
+  moment each arm's joints are so near a pose whose footprint it has reserved that turning them the
+  rest of the way would move it 2.1 mm at most.
 - **Motion.** A path leads without a jump from where the arm stands to the angles for its target,
   and the arm follows it. No joint passes its limit or turns faster than 90° a second. At every
   moment of a straight move, the elbow is bent at least 10° to the side that it started on.

@@ -19,6 +19,10 @@ data Options is cli.Cli {
 claim never uses Cell.obey except [talk.handle_connection]
 
 // No command or status sees a cell that's out of date.
+claim before Cell.advance(_, now) inside talk.with_cell {
+  any Clock.monotonic() returned time { time == now }
+}
+
 claim before Cell.obey(_, _, _) inside talk.with_cell { Cell.advance returned _ }
 claim before replies.status(_, _) inside talk.with_cell { Cell.advance returned _ }
 
