@@ -68,6 +68,27 @@ fn fetch_part(caller: net.Conn, x: Int) {
   _ = ask(caller, "wait", "state=idle")
 }
 
+// Whether the right arm is at home with no move and no caller, or gets so within two seconds.
+fn is_right_arm_freed(watcher: net.Conn) -> Bool {
+  for _ in 0..200 {
+    status = ask(watcher, "status right")
+    if status.contains("state=idle at=350,-350") and status.contains("caller=no") { return true }
+    _ = tasks.sleep(10ms)
+  }
+
+  false
+}
+
+// TCP holds a close back behind input that the server hasn't read, which a simulation doesn't.
+fn hang_up_in_a_wait(left: net.Conn, take right: net.Conn) {
+  _ = ask(left, "move 0 0")
+  _ = ask(right, "move 0 0", "state=waiting")
+  right.add(("wait\n" + "home\nwait\nmove 0 0\nwait\n".repeat(10_000)).bytes)
+  Net.close(right)
+  if not is_right_arm_freed(left) { panic("a caller that hung up still has its arm") }
+  _ = ask(left, "wait", "state=idle")
+}
+
 fn main() {
   program = Env.get("PROGRAM") else panic("PROGRAM isn't set")
   port = settings.port("PORT") else panic("PORT isn't set")
@@ -80,6 +101,7 @@ fn main() {
   right = compete_for(port, "right")
   fill_table(left)
   _ = tasks.all(() => fetch_part(left, 0), () => fetch_part(right, 40))
+  hang_up_in_a_wait(left, right)
   make_largest_moves(left)
 
   // On Windows, :term is a kill.
