@@ -14,6 +14,12 @@ fn read_reply(caller: net.Conn) -> Text {
   reply.utf8_lossy()
 }
 
+fn read_to_end(caller: net.Conn) -> Text {
+  var replies = List<u8>()
+  while caller.next() is some(bytes) { replies.extend(bytes) }
+  replies.utf8_lossy()
+}
+
 // Sends a line, and panics unless the reply has `expected` in it.
 fn ask(caller: net.Conn, line: Str, expected: Str = "ok arm=") -> Text {
   caller.add("{line}\n".bytes)
@@ -79,14 +85,62 @@ fn is_right_arm_freed(watcher: net.Conn) -> Bool {
   false
 }
 
-// TCP holds a close back behind input that the server hasn't read, which a simulation doesn't.
-fn hang_up_in_a_wait(left: net.Conn, take right: net.Conn) {
-  _ = ask(left, "move 0 0")
+type Departure = close | close_sending_side | reset
+
+// However a caller leaves in a wait, and however much of its program is still to come, its arm is
+// freed and its move is dropped. TCP holds a close back behind input that the server hasn't read,
+// which a simulation doesn't. The left arm has to be standing in the middle.
+fn leave_in_a_wait(port: net.Port, left: net.Conn, wait: Str, size: Int, departure: Departure) {
+  right = connect(port)
+  _ = ask(right, "control right")
   _ = ask(right, "move 0 0", "state=waiting")
-  right.add(("wait\n" + "home\nwait\nmove 0 0\nwait\n".repeat(10_000)).bytes)
-  Net.close(right)
-  if not is_right_arm_freed(left) { panic("a caller that hung up still has its arm") }
-  _ = ask(left, "wait", "state=idle")
+  program = "home\nwait\nmove 0 0\nwait\n".repeat(size / 24 + 1)
+  right.add("{wait}\n{program.first_bytes(size)}".bytes)
+  match departure {
+    :close => Net.close(right)
+    :close_sending_side => Net.shutdown(right)
+    :reset => net.reset(right)
+  }
+
+  if not is_right_arm_freed(left) {
+    panic("a {departure.name} went unnoticed, {size} bytes after `{wait}`")
+  }
+}
+
+fn leave_in_every_way(port: net.Port, left: net.Conn) {
+  for halvings in reverse 0..=22 {
+    for wait in ["wait", "wait 60000"] {
+      for departure in Departure.all {
+        leave_in_a_wait(port, left, wait, 4_000_000 >> halvings, departure)
+      }
+    }
+  }
+}
+
+// A caller that stays gets every reply, in order, however far ahead it sends. This program is 16
+// MB.
+fn stay_through_a_long_program(port: net.Port) {
+  right = connect(port)
+  _ = ask(right, "control right")
+  _ = ask(right, "move 0 0", "state=waiting")
+  var program = "wait 1000\ncancel\n"
+  var expected: List<Text> = ["state=waiting", "state=idle"]
+  for index in 0..64_000 {
+    target = 2000 + index % 7000
+    program.add("move {target} 0".pad_end(249) + "\n")
+    expected.push("too_far near={target},0")
+    if index % 1000 == 0 {
+      program.add("line 350 -349\nwait\nhome\nwait\n")
+      expected.extend(["state=moving", "state=idle at=350,-349", "state=moving", "state=idle"])
+    }
+  }
+
+  (_, replies) = tasks.all(() => right.add("{program}quit\n".bytes), () => read_to_end(right))
+  lines = replies.lines()
+  if lines.size != expected.size + 1 { panic("a long program got {lines.size} replies") }
+  for index, words in expected {
+    if not lines[index].contains(words) { panic("line {index} got {lines[index]}") }
+  }
 }
 
 fn main() {
@@ -101,7 +155,12 @@ fn main() {
   right = compete_for(port, "right")
   fill_table(left)
   _ = tasks.all(() => fetch_part(left, 0), () => fetch_part(right, 40))
-  hang_up_in_a_wait(left, right)
+
+  _ = ask(right, "quit", "ok")
+  _ = ask(left, "move 0 0")
+  _ = ask(left, "wait", "state=idle")
+  stay_through_a_long_program(port)
+  leave_in_every_way(port, left)
   make_largest_moves(left)
 
   // On Windows, :term is a kill.
