@@ -64,7 +64,8 @@ These need an arm, and reply with its status:
 
 A move replies at once and then takes real time, so follow it with `wait`. A refusal doesn't stop the
 lines that you've already sent. Keep your side of the connection open until the last reply: closing
-it ends a `wait`, frees the arm and drops a waiting move.
+it ends a `wait`, frees the arm and drops a waiting move. If you send more than 4 MB ahead of the
+replies, every line still runs, but a close may go unnoticed until that `wait` is over.
 
 A status has these fields. What follows ` -- ` in any reply is for a person to read.
 

@@ -10,13 +10,14 @@ import ./refusal { Refusal }
 import ./replies
 
 const max_line_size = 256
+const max_read_ahead = 4 << 20  // in bytes, which is some 200,000 moves with their waits
 const shutdown_check_interval = 250ms
 const move_started = tasks.Notify.new()
 
 pub const options: listener.Options = listener.Options {
   shutdown_timeout: 4s,
   files_per_connection: 0,
-  limits: tasks.Limits { cpu: :per_slice(10s), memory: 8 << 20 },
+  limits: tasks.Limits { cpu: :per_slice(10s), memory: 8 * max_read_ahead },
 }
 
 pub shared port SharedCell = SharedState<Cell>
@@ -125,12 +126,24 @@ fn wait_until_idle(edit connection: listener.Connection, side: Side, limit: Dura
 
     var pause = min(limit - (now - start), shutdown_check_interval)
     if arrival is some(time) { pause = min(pause, time - now) }
-    outcome = connection.wait_for(move_started, pause, () => {
+    watch_caller(edit connection, pause, () => {
       shared_state.read(SharedCell, cell => cell.traffic.next_arrival() != arrival)
     })
+  }
+}
 
-    // A caller that may have crashed mustn't keep its arm, or have its waiting move start later.
-    if outcome is :peer_closed { fail listener.EndReason.closed }
+// Waits for up to `pause`, or until `has_changed`, and fails if the caller hangs up. One that may
+// have crashed mustn't keep its arm, or have its waiting move start later.
+fn watch_caller(
+  edit connection: listener.Connection,
+  pause: Duration,
+  has_changed: concurrent nonblocking fn() -> Bool,
+) {
+  // A close arrives only after all that the caller sent before it, so that has to be read first.
+  if connection.buffered_size() < max_read_ahead {
+    _ = connection.wait_for_more_input_or(move_started, pause, has_changed)
+  } else if connection.wait_for(move_started, pause, has_changed) is :peer_closed {
+    fail listener.EndReason.closed
   }
 }
 
