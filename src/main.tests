@@ -59,6 +59,15 @@ test "a mistyped argument is explained, and anything else ends the connection" w
   })
 }
 
+test "an argument that isn't UTF-8 is explained too, and the caller keeps its arm" with scenarios {
+  with_server(() => {
+    expect ask("ann", "control left").starts_with("ok")
+    reply = write_bytes("ann", concat(["add ", [0xe9], "crou 0 0\n"]), 1s)  // écrou, in Latin-1
+    expect reply.bytes().starts_with("refused usage -- write: add NAME X Y")
+    expect fields(ask("ann", "status left"), "caller") == "caller=yes"
+  })
+}
+
 test "a shutdown doesn't wait for an idle caller" with scenarios {
   with_server(() => {
     expect ask("ann", "control left").starts_with("ok")
