@@ -28,7 +28,8 @@ fn usage_of(command: Str) -> Text? {
 }
 
 pub fn parse(line: [u8]) -> Request {
-  words = (line.utf8() else fail BadLine.unknown_command).words().list()
+  text = line.utf8_lossy()
+  words = text.words().list()
   usage = usage_of(words.first() else "") else fail BadLine.unknown_command
   parse_words(words) else fail BadLine.usage(usage)
 }
