@@ -120,6 +120,7 @@ that are drawn for one pose. Those three are only tested.
   of the reasons above applies. A command that's refused changes nothing.
 - **Callers.** A connection commands only an arm that it has taken and still has, and an arm that
   has a caller can't be taken. A command doesn't change the other arm's move or what it holds.
+  Freeing an arm drops its waiting move and starts no other.
 
 **Checked at run time:** the homes are in reach and don't overlap, no shape is drawn off the grid,
 and the clock never goes back.
@@ -132,9 +133,9 @@ and the clock never goes back.
   arm waits for a standing one only if it would come within 13 mm of it.
 - That a move takes no longer than it has to, and the speed of a line.
 - Which reason a refusal gives.
-- The protocol: reading requests, wording replies, when `wait` replies, freeing the right arm when
-  its caller leaves, callers who act at once, and shutdown. Random commands from three callers are
-  compared with a plain model.
+- The protocol: reading requests, wording replies, when `wait` replies, noticing that a caller has
+  left and freeing only its arm, callers who act at once, and shutdown. Random commands from three
+  callers are compared with a plain model.
 
 ## The code
 Each file in src/ builds on those before it.

@@ -55,7 +55,10 @@ pub fn Cell.join(edit self, side: Side) {
 
 pub fn Cell.leave(edit self, side: Side) {
   // An arm never sets off after its caller has gone.
-  claim @traffic.arm(side).activity is not :waiting(..)
+  claim if (old @traffic).arm(side).activity is not :moving(..) {
+    @traffic.arm(side).activity is :idle
+  }
+
   claim identical(@traffic.arm(side.other()), (old @traffic).arm(side.other()))
   claim not @has_caller(side) and @has_caller(side.other()) == (old self).has_caller(side.other())
 

@@ -43,7 +43,12 @@ fn take_control(side: Side) -> Control {
   Control { side }
 }
 
-fn leave(side: Side) { with_cell(cell => cell.leave(side)) }
+fn leave(side: Side) {
+  claim Cell.leave(side: side) returned _
+  claim before Cell.leave(_, freed) { freed == side }
+
+  with_cell(cell => cell.leave(side))
+}
 
 fn Control.give(self, command: Command) -> Text {
   claim before Cell.obey(_, side, given) { side == @side and given == command }
