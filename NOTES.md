@@ -9,6 +9,15 @@
   empty table.
 - **How long may a move wait?** The spec gives no limit, so it waits until the way is clear or its
   caller withdraws it, even if the arm that's in the way has no caller.
+- **Should a refusal stop the lines that were sent after it?** They still run. If `move`, `wait` and
+  `place` are sent together and the move is refused, the part is put down where the arm stands.
+- **Should both callers hear of a deadlock?** Only the one whose move is refused does. The other, if
+  it's in a `wait` with no limit, hears nothing, and its `cancel` isn't read until the wait is over.
+- **Should a program run on once its sender has closed its sending side,** as `nc -N` does? It ends
+  at the first `wait` with no reply, since that looks just like a crash.
+- **May the server send heartbeats during a `wait`?** Without them it can't see a caller die that
+  has sent more than 4 MB ahead, as an endless loop does. That arm stays taken until the wait is
+  over, and its waiting move and the next one may still start.
 
 ## Rules that must always hold
 1. The arms never touch. A move starts only when its swept area is clear of the other arm and its
@@ -23,7 +32,8 @@
 ## Other rules
 - Arms that would pass within about 12 mm of each other may count as overlapping.
 - An arm can always go back the way that it came, unless the other arm has since moved into the way.
-- A waiting move starts before any later move of the other arm is considered.
+- Once its way is clear, a waiting move starts before any later move of the other arm. Until then,
+  the other arm may keep moving within that way.
 - A part stays in the gripper when its caller leaves.
 - Either caller may add or remove any part that isn't held, even while its own arm moves. A part's
   name is up to 32 ASCII letters, digits or underscores.

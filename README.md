@@ -72,7 +72,7 @@ A status has these fields. What follows ` -- ` in any reply is for a person to r
     ok arm=left state=idle at=-350,350 shoulder=134.415 elbow=-101.537 holding=- caller=yes
 
 - `state=moving` adds the target `to`, the `bend` there, the area `swept_mm2` and `remaining_ms`.
-  The whole sweep stays reserved until the arm arrives.
+  The area includes a margin of about 6 mm all around, and stays reserved until the arm arrives.
 - `state=waiting` adds `to`, `bend` and `swept_mm2` for the preferred bend, then `blocked_by`, a
   point of the overlap `near`, and a `cause`. That's `path` if the other arm is moving, and `arm` if
   it's standing. The move starts by itself when the way is clear.
