@@ -87,7 +87,7 @@ fn is_right_arm_freed(watcher: net.Conn) -> Bool {
 
 type Departure = close | close_sending_side | reset
 
-// However a caller leaves in a wait, and however much of its program is still to come, its arm is
+// However a caller leaves in a wait, with up to 4 MB of its program still to come, its arm is
 // freed and its move is dropped. TCP holds a close back behind input that the server hasn't read,
 // which a simulation doesn't. The left arm has to be standing in the middle.
 fn leave_in_a_wait(port: net.Port, left: net.Conn, wait: Str, size: Int, departure: Departure) {
@@ -117,8 +117,7 @@ fn leave_in_every_way(port: net.Port, left: net.Conn) {
   }
 }
 
-// A caller that stays gets every reply, in order, however far ahead it sends. This program is 16
-// MB.
+// A caller that stays gets every reply in order, even to this program of 16 MB.
 fn stay_through_a_long_program(port: net.Port) {
   right = connect(port)
   _ = ask(right, "control right")
