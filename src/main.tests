@@ -287,6 +287,34 @@ test "a shutdown ends a wait" with scenarios {
   })
 }
 
+// Each arm stands in the other's way, and the left one waits to go where the right one is.
+fn with_left_waiting(scenario: fn()) {
+  with_both_arms(() => {
+    _ = run_program("left", ["move -60 100", "wait"])
+    _ = run_program("right", ["move 60 -100", "wait"])
+    expect fields(ask("left", "move 60 -100"), "state cause") == "state=waiting cause=arm"
+    scenario()
+  })
+}
+
+test "a caller that's in a wait hears of a deadlock, and can give way" with scenarios {
+  with_left_waiting(() => {
+    expect write_bytes("left", "wait\ncancel\n", 3s).bytes().is_empty()
+    expect ask("right", "move -60 100").starts_with("refused deadlock blocked_by=left ")
+    status = ask("guest", "status left")
+
+    replies = write_bytes("left", "", 2s).bytes().utf8_lossy().lines().map(line => "{line}")
+    expect replies.size == 2
+    expect replies[0].starts_with("refused deadlock blocked_by=right ")
+    expect fields(replies[0], "wants") == "wants=-60,100"
+    expect fields(replies[1], "state at") == "state=idle at=-60,100"
+    expect fields(status, "state cause wants") == "state=waiting cause=deadlock wants=-60,100"
+
+    _ = run_program("left", ["home", "wait"])
+    expect fields(ask("right", "move -60 100"), "state") == "state=moving"
+  })
+}
+
 test "one arm hands a part to the other across the table" with scenarios {
   with_both_arms(() => {
     expect ask("guest", "parts") == "ok"
