@@ -501,3 +501,110 @@ test "whatever three callers send, the server agrees with a plain model" (seed: 
     }
   })
 }
+
+// What the caller of the arm that's in the way may do. The points are for the right arm.
+type Step =
+  | insist(command: Text, x: Int, y: Int)  // This move is refused with `deadlock`.
+  | stir  // This move starts, but it's to where the arm already stands.
+  | overreach
+  | cancel
+  | reconnect
+
+const step_choices: List<Step> = [
+  :insist("move", -60, 100),
+  :insist("move", -70, 110),
+  :insist("line", -60, 100),
+  :stir,
+  :overreach,
+  :cancel,
+  :reconnect,
+]
+
+const step_ms = 600  // Two seconds isn't a whole number of steps, so a step never races a reply.
+const last_ms = 9000
+
+// Turns a point for the right arm into the same one for the arm on `side`.
+fn words_for(side: Str, x: Int, y: Int) -> Text {
+  if side == "right" { "{x} {y}" } else { "{-x} {-y}" }
+}
+
+fn take_step(side: Str, step: Step) {
+  (line, start) = match step {
+    :insist(command, x, y) => ("{command} {words_for(side, x, y)}", "refused deadlock ")
+    :stir => ("move {words_for(side, 60, -100)}", "ok arm={side} state=moving ")
+    :overreach => ("move {words_for(side, -900, 0)}", "refused too_far ")
+    :cancel => ("cancel", "ok arm={side} state=idle ")
+    :reconnect => {
+      expect ask(side, "quit") == "ok"
+      close(side)
+      ("control {side}", "ok arm={side} state=idle ")
+    }
+  }
+
+  expect ask(side, line).starts_with(start)
+}
+
+// A plain model of a `wait` that's sent at `start_ms`, while the arm on `side` takes these steps.
+// Returns when the reply is due and words that it has, or none if the wait goes on.
+fn model_wait(side: Str, steps: [Step], start_ms: Int, limit_ms: Int?) -> (Int, List<Text>)? {
+  var wants: Text? = none, spent_ms = 0
+  for now in 0..last_ms {
+    if now % step_ms == 0 and steps.get(now / step_ms) is some(step) {
+      if step is :insist(_, x, y) { wants = "wants={words_for(side, x, y).replace(" ", ",")}" }
+      if step is :stir { wants = none }
+    }
+
+    if limit_ms == now - start_ms {
+      words = wants else return (now, ["ok", "state=waiting", "cause=arm"])
+      return (now, ["ok", "state=waiting", "cause=deadlock", words])
+    }
+
+    if spent_ms == 2000 and wants is some(words) {
+      return (now, ["refused", "deadlock", "blocked_by={side}", words])
+    }
+
+    spent_ms = if now >= start_ms and wants is not none { spent_ms + 1 } else { 0 }
+  }
+
+  none
+}
+
+test "whatever the other caller does, a wait hears of each deadlock that lasts" (seed: Int)
+    with scenarios {
+  var rng = random.new(seed)
+  (waiter, other) = if rng.below(2) == 0 { ("left", "right") } else { ("right", "left") }
+  steps = List.filled_by(10, _ => copy step_choices[rng.below(step_choices.size)])
+  start_ms = rng.below(6) * step_ms + step_ms / 2
+  limits: List<Int?> = [none, none, 0, 1000, 2000, 2001, 3000, 5000]
+  limit_ms = limits[rng.below(limits.size)]
+  line = if limit_ms is some(ms) { "wait {ms}\n" } else { "wait\n" }
+
+  with_left_waiting(() => {
+    if waiter == "right" {
+      _ = ask("left", "cancel")
+      expect fields(ask("right", "move -60 100"), "state cause") == "state=waiting cause=arm"
+    }
+
+    zero = Clock.monotonic()
+    (_, (reply, heard_ms)) = tasks.all(
+      () => {
+        for index, step in steps {
+          _ = tasks.sleep(zero + index * step_ms * 1ms - Clock.monotonic())
+          take_step(other, step)
+        }
+      },
+      () => {
+        _ = tasks.sleep(start_ms * 1ms)
+        heard = write_bytes(waiter, line, (last_ms - start_ms) * 1ms).bytes().utf8_lossy()
+        (heard, (Clock.monotonic() - zero).ms() - 100)  // It returns 100 ms after a reply.
+      },
+    )
+
+    if model_wait(other, steps, start_ms, limit_ms) is some((due_ms, words)) {
+      expect words.filter(word => not reply.words().has(word)) == []
+      expect due_ms <= heard_ms <= due_ms + 20  // The simulated network takes a few milliseconds.
+    } else {
+      expect reply == ""
+    }
+  })
+}
