@@ -11,8 +11,9 @@
   caller withdraws it, even if the arm that's in the way has no caller.
 - **Should a refusal stop the lines that were sent after it?** They still run. If `move`, `wait` and
   `place` are sent together and the move is refused, the part is put down where the arm stands.
-- **Should both callers hear of a deadlock?** Only the one whose move is refused does. The other, if
-  it's in a `wait` with no limit, hears nothing, and its `cancel` isn't read until the wait is over.
+- **Should a move that makes no room end a deadlock?** Any move that the refused arm starts does,
+  even one to where it already stands. So if its caller shifts a little and tries again, more often
+  than every two seconds, a `wait` with no limit for the other arm never hears of it.
 - **Should a program run on once its sender has closed its sending side,** as `nc -N` does? It ends
   at the first `wait` with no reply, since that looks just like a crash.
 - **May the server send heartbeats during a `wait`?** Without them it can't see a caller die that
@@ -28,12 +29,15 @@
    one that would leave both arms waiting is refused, with the reason.
 5. A move ends at the target that I gave, and no joint passes its limit on the way.
 6. Nobody else commands my arm.
+7. If a deadlock lasts, both callers hear of it, even one that's in a `wait` with no limit.
+8. A refusal never starts or drops a move, and never changes a part.
 
 ## Other rules
 - Arms that would pass within about 12 mm of each other may count as overlapping.
 - An arm can always go back the way that it came, unless the other arm has since moved into the way.
 - Once its way is clear, a waiting move starts before any later move of the other arm. Until then,
   the other arm may keep moving within that way.
+- After a refusal that closes the connection, the caller has left, so its waiting move is dropped.
 - A part stays in the gripper when its caller leaves.
 - Either caller may add or remove any part that isn't held, even while its own arm moves. A part's
   name is up to 32 ASCII letters, digits or underscores.

@@ -56,7 +56,7 @@ These need an arm, and reply with its status:
 | `move X Y [cw\|ccw]` | Turns both joints straight to the target's angles. Unless you name a bend, the elbow keeps the one it has, and flips only if that one is blocked or can't reach |
 | `line X Y` | Takes the gripper along a straight line, with the bend that the elbow has |
 | `home` | Moves to the arm's home, with the bend `cw` |
-| `wait [MILLISECONDS]` | Replies once the arm is idle, or that time has passed |
+| `wait [MILLISECONDS]` | Replies once the arm is idle, or that time has passed. A deadlock that lasts refuses it |
 | `cancel` | Drops a move that's waiting. One that has started always runs to its end |
 | `pick` | Takes the part that's within 10 mm of the gripper |
 | `place` | Puts the held part down under the gripper |
@@ -74,14 +74,15 @@ A status has these fields. What follows ` -- ` in any reply is for a person to r
 - `state=moving` adds the target `to`, the `bend` there, the area `swept_mm2` and `remaining_ms`.
   The area includes a margin of about 6 mm all around, and stays reserved until the arm arrives.
 - `state=waiting` adds `to`, `bend` and `swept_mm2` for the preferred bend, then `blocked_by`, a
-  point of the overlap `near`, and a `cause`. That's `path` if the other arm is moving, and `arm` if
-  it's standing. The move starts by itself when the way is clear.
+  point of the overlap `near`, and a `cause`. That's `path` if the other arm is moving, `arm` if
+  it's standing, and `deadlock` during one. The move starts by itself when the way is clear.
 
-A request that's refused changes nothing, and gets `refused REASON … -- explanation`.
+A request that's refused gets `refused REASON … -- explanation`. It may begin a deadlock, and
+changes nothing else.
 
 | Reason | Meaning |
 |-|-|
-| `deadlock` | The other arm is in the way, and is waiting for yours. Move out of its way, or have its caller `cancel` and back off |
+| `deadlock` | Each arm is in the other's way. If your move is refused, move out of the other's way. If your `wait` is, `cancel` and back off |
 | `too_far`, `too_close`, `shoulder_limit` | The target, or the point `near` on the line, can't be reached |
 | `elbow_flip` | The line's target can be reached only with the other bend |
 | `busy` | The arm is moving or waiting |
@@ -90,6 +91,17 @@ A request that's refused changes nothing, and gets `refused REASON … -- explan
 | `name_taken`, `no_part`, `part_held` | The part can't be added or removed |
 | `usage` | The arguments are wrong |
 | `unknown_command`, `too_long`, `full`, `stopping` | The server then closes the connection |
+
+### Deadlocks
+A deadlock begins when a move is refused with `deadlock`, because the arm that's in its way is
+itself waiting. It lasts until the refused arm starts a move, or the waiting move is dropped. More
+refusals don't restart it, and it goes on if the refused caller leaves.
+
+- The waiting arm's status has `cause=deadlock wants=X,Y`, with the target that was last refused.
+- A `wait` for that arm, once it has spent two seconds within one deadlock, gets
+  `refused deadlock blocked_by=SIDE near=X,Y wants=X,Y`. So the other arm has time to step aside. A
+  `wait` whose limit comes no later gets the status, as usual.
+- The move goes on waiting. Its caller may `cancel`, or `wait` again.
 
 ## What's proved, and what's tested
 The proofs stop at the trigonometry. They take three things as the code works them out: the angles
@@ -110,6 +122,10 @@ that are drawn for one pose. Those three are only tested.
 - **Waiting.** Both arms are never waiting. An arm takes the first of its planned moves that's clear
   of what the other has reserved, and waits only while none is. Unless you name a bend, each one
   that reaches is planned, starting with the one that the elbow has.
+- **Deadlocks.** One begins exactly when a move is refused for leaving both arms waiting, has the
+  target last refused, and ends exactly as described above. Each time that a `wait` looks at the
+  cell, it's refused exactly if it has spent two seconds within one deadlock, and did so before its
+  limit. That it looks in time is only tested.
 - **Parts.** Each part is on the table or in exactly one gripper. A gripper holds at most one, and
   parts on the table don't overlap each other or its edge. Only `add`, `remove`, `pick` and `place`
   change a part, and each changes just one. The last two happen only while the arm is idle, and at
@@ -117,7 +133,7 @@ that are drawn for one pose. Those three are only tested.
 - **Commands.** A move is accepted exactly when its arm is idle, its target is in reach (and for a
   line, the points on the way) and it wouldn't leave both arms waiting. `home` is such a move, to
   the arm's own home. `cancel`, `pick`, `place`, `add` and `remove` are accepted exactly when none
-  of the reasons above applies. A command that's refused changes nothing.
+  of the reasons above applies. A command that's refused changes neither arm and no part.
 - **Callers.** A connection commands only an arm that it has taken and still has, and an arm that
   has a caller can't be taken. A command doesn't change the other arm's move or what it holds.
   Freeing an arm drops its waiting move and starts no other.
@@ -135,7 +151,7 @@ and the clock never goes back.
 - Which reason a refusal gives.
 - The protocol: reading requests, wording replies, when `wait` replies, noticing that a caller has
   left and freeing only its arm, callers who act at once, and shutdown. Random commands from three
-  callers are compared with a plain model.
+  callers are compared with a plain model, and so are the replies to a `wait` in random deadlocks.
 
 ## The code
 Each file in src/ builds on those before it.
@@ -144,4 +160,5 @@ Each file in src/ builds on those before it.
   src/proofs/ has sweep's lemmas.
 - **plan**, **arm** and **traffic** choose a move, and decide whether it starts, waits or is refused.
 - **parts** and **cell** have the parts and the callers' commands. **refusal** lists the reasons.
+- **waits** decides when a `wait` is over.
 - **protocol**, **replies**, **talk** and **main** are the server. Only the last two use the network or the clock.

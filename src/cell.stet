@@ -4,12 +4,13 @@ import ./layout { Point, Side }
 import ./parts { Name, Parts, can_pick, has_room_at, only_changed, was_picked, was_placed }
 import ./plan { Goal }
 import ./refusal { Refusal }
-import ./traffic { Traffic, can_move, has_set_out, keeps_time }
+import ./traffic { Deadlock, Traffic, can_move, deadlock_after, has_set_out, keeps_time }
 
 pub type Cell { pub readonly traffic: Traffic, pub readonly parts: Frozen<Parts>, taken: Set<Side> }
   // Only a command moves a part, and only joining or leaving changes who has an arm.
   claim every method except [obey] { identical(@parts, old @parts) }
   claim every method except [join, leave] { identical(@taken, old @taken) }
+  claim every method except [obey, leave] { @traffic.deadlock == old @traffic.deadlock }
 
   // Only time moves an arm.
   claim every method except [advance] {
@@ -53,6 +54,11 @@ pub fn Cell.join(edit self, side: Side) {
   if not @taken.add(side) { fail Refusal.arm_taken(side) }
 }
 
+// A deadlock ends when the move that's waiting is dropped, but not when the other caller gives up.
+spec fn deadlock_after_withdrawal(before: Traffic, side: Side) -> Deadlock? {
+  if before.arm(side).activity is :waiting(..) { none } else { before.deadlock }
+}
+
 pub fn Cell.leave(edit self, side: Side) {
   // An arm never sets off after its caller has gone.
   claim if (old @traffic).arm(side).activity is not :moving(..) {
@@ -61,6 +67,7 @@ pub fn Cell.leave(edit self, side: Side) {
 
   claim identical(@traffic.arm(side.other()), (old @traffic).arm(side.other()))
   claim not @has_caller(side) and @has_caller(side.other()) == (old self).has_caller(side.other())
+  claim @traffic.deadlock == deadlock_after_withdrawal(old @traffic, side)
 
   @taken.swap_remove(side)
   @traffic.withdraw(side)
@@ -91,7 +98,7 @@ spec fn is_valid(cell: Cell, side: Side, command: Command) -> Bool {
   }
 }
 
-// All that a command does.
+// All that a command does to the arms and the parts.
 spec fn was_obeyed(before: Cell, after: Cell, side: Side, command: Command) -> Bool {
   arm = after.traffic.arm(side)
   other = after.traffic.arm(side.other())
@@ -120,8 +127,18 @@ spec fn was_obeyed(before: Cell, after: Cell, side: Side, command: Command) -> B
 
 pub fn Cell.obey(edit self, side: Side, command: Command) {
   claim succeeds == is_valid(old self, side, command)
-  claim if fails { identical(self, old self) }
   claim if succeeds { was_obeyed(old self, self, side, command) }
+  claim @traffic.deadlock == match command {
+    :move(goal) => deadlock_after(old @traffic, side, goal)
+    :home => deadlock_after(old @traffic, side, home_goal(side))
+    :cancel => deadlock_after_withdrawal(old @traffic, side)
+    :pick | :place | :add(..) | :remove(_) => old @traffic.deadlock
+  }
+
+  // A refusal never starts or drops a move, and never changes a part.
+  claim if fails {
+    identical(@traffic.arm(side), (old @traffic).arm(side)) and identical(@parts, old @parts)
+  }
 
   // A caller can't move the other arm, or change what it holds.
   claim identical(@traffic.arm(side.other()), (old @traffic).arm(side.other()))

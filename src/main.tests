@@ -315,6 +315,66 @@ test "a caller that's in a wait hears of a deadlock, and can give way" with scen
   })
 }
 
+fn listen(connection: Str, time: Duration) -> Text {
+  write_bytes(connection, "", time).bytes().utf8_lossy().trim_suffix("\n")
+}
+
+// Returns the reply to a line, which has to take just that long.
+fn reply_after(time: Duration, connection: Str, line: Str) -> Text {
+  expect write_bytes(connection, "{line}\n", time - 20ms).bytes().is_empty()
+  listen(connection, 40ms)
+}
+
+test "a wait isn't upset if the other arm steps aside in time" with scenarios {
+  with_left_waiting(() => {
+    expect ask("left", "wait") == ""
+    replies = run_program("right", ["move -60 100", "home", "status left"])
+    expect replies[0].starts_with("refused deadlock ")
+    expect fields(replies[1], "state") == "state=moving"
+    expect fields(replies[2], "state cause") == "state=waiting cause=path"
+    expect fields(listen("left", 5s), "state at") == "state=idle at=60,-100"
+  })
+}
+
+test "a deadlock outlasts more refusals and that caller, and each wait gets two seconds"
+    with scenarios {
+  with_left_waiting(() => {
+    expect ask("left", "wait") == ""
+    due = Clock.monotonic() + 2s
+    expect ask("right", "move -60 100").starts_with("refused deadlock ")
+    wait(1400ms)
+    replies = run_program("right", ["move -70 110", "quit"])
+    expect replies[0].starts_with("refused deadlock ") and replies[1] == "ok"
+    expect listen("left", due - 20ms - Clock.monotonic()) == ""
+    expect listen("left", 40ms)
+      == "refused deadlock blocked_by=right near=33,-98 wants=-70,110 -- the right arm is standing"
+        + " in the way, and can't go to -70,110 until this arm makes room, so cancel and back off"
+
+    expect reply_after(500ms, "left", "wait 500").ends_with(
+      " blocked_by=right near=33,-98 cause=deadlock wants=-70,110 -- the right arm is standing in"
+        + " the way, and can't go to -70,110 until this arm makes room"
+    )
+    expect reply_after(2s, "left", "wait").starts_with("refused deadlock ")
+    expect reply_after(2s, "left", "wait 2000").starts_with("ok arm=left state=waiting ")
+    expect reply_after(2s, "left", "wait 2001").starts_with("refused deadlock ")
+  })
+}
+
+test "a deadlock ends when the waiting move is dropped" with scenarios {
+  with_left_waiting(() => {
+    expect ask("right", "move -60 100").starts_with("refused deadlock ")
+    if each(true, false) {
+      _ = ask("left", "cancel")
+    } else {
+      close("left")
+      _ = ask("left", "control left")
+    }
+
+    expect fields(ask("left", "move 60 -100"), "state cause") == "state=waiting cause=arm"
+    expect fields(reply_after(3s, "left", "wait 3000"), "state cause") == "state=waiting cause=arm"
+  })
+}
+
 test "one arm hands a part to the other across the table" with scenarios {
   with_both_arms(() => {
     expect ask("guest", "parts") == "ok"

@@ -1,4 +1,4 @@
-// Why the cell can refuse a command. A refused command changes nothing.
+// Why the cell can refuse a command. A refusal never changes an arm or a part.
 import ./layout { Point, Side }
 
 pub type Refusal =
@@ -13,6 +13,8 @@ pub type Refusal =
   | busy  // The arm is moving, or waiting to.
   // The other arm is in the way at `near`, and is itself waiting to go to `wanted`.
   | deadlock(other: Side, near: Point, wanted: Point)
+  // The same, as the caller that's waiting hears it. The other arm was refused a move to `wanted`.
+  | wait_deadlocked(other: Side, near: Point, wanted: Point)
   | nothing_to_pick
   | no_part
   | name_taken

@@ -28,6 +28,8 @@ pub fn refused(refusal: Refusal) -> Text {
     :deadlock(other, near, wanted) => "deadlock blocked_by={other.name} near={near} -- the"
       + " {other.name} arm is in the way, and is itself waiting for this arm so that it can go to"
       + " {wanted}, so move out of its way first"
+    :wait_deadlocked(other, near, wanted) => "deadlock blocked_by={other.name} near={near}"
+      + " wants={wanted} -- {explain_deadlock(other, wanted)}, so cancel and back off"
     :nothing_to_pick => "nothing_to_pick -- no part is under the gripper"
     :no_part => "no_part -- there's no such part"
     :name_taken => "name_taken -- another part has that name"
@@ -37,6 +39,10 @@ pub fn refused(refusal: Refusal) -> Text {
     :gripper_full(part) => "gripper_full part={part} -- the gripper already holds a part"
     :gripper_empty => "gripper_empty -- the gripper holds no part"
   }
+}
+
+fn explain_deadlock(other: Side, wanted: Point) -> Text {
+  "the {other.name} arm is standing in the way, and can't go to {wanted} until this arm makes room"
 }
 
 pub fn status(cell: Cell, side: Side) -> Text {
@@ -67,9 +73,11 @@ fn describe(move: Move) -> Text {
 fn explain_wait(cell: Cell, side: Side) -> Text {
   other = cell.traffic.arm(side.other())
   name = side.other().name
-  near = cell.traffic.arm(side).blocked_near(other.reserved) else panic("the arm isn't waiting")
+  near = cell.traffic.blocked_near(side)
   why = if other.activity is :moving(goal, _, _) {
     "cause=path -- the {name} arm has reserved that space for its move to {goal.target}"
+  } else if cell.traffic.deadlock_of(side) is some(deadlock) {
+    "cause=deadlock wants={deadlock.wants} -- {explain_deadlock(side.other(), deadlock.wants)}"
   } else {
     unattended = if cell.has_caller(side.other()) { "" } else { ", and has no caller to move it" }
     "cause=arm -- the {name} arm is standing in the way{unattended}"

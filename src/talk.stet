@@ -8,10 +8,11 @@ import ./layout { Side }
 import ./protocol
 import ./refusal { Refusal }
 import ./replies
+import ./waits
 
 const max_line_size = 256
 const max_read_ahead = 4 << 20  // in bytes, which is some 200,000 moves with their waits
-const shutdown_check_interval = 250ms
+const check_interval = 250ms    // how soon a wait notices a shutdown, or that a deadlock has begun
 const move_started = tasks.Notify.new()
 
 pub const options: listener.Options = listener.Options {
@@ -22,7 +23,8 @@ pub const options: listener.Options = listener.Options {
 
 pub shared port SharedCell = SharedState<Cell>
 
-// Brings the cell up to the present, and then runs `action` on it without interruption.
+// Brings the cell up to the present, and then runs `action` on it without interruption. If that
+// fails, its changes are dropped.
 fn with_cell<R: Owned, E>(action: pure fn(edit Cell) -> R fails E) -> R fails E {
   shared_state.change(SharedCell, (cell, tx) => {
     cell.advance(Clock.monotonic())
@@ -50,13 +52,23 @@ fn leave(side: Side) {
   with_cell(cell => cell.leave(side))
 }
 
+type Outcome = obeyed(status: Text) | refused(Refusal)
+
 fn Control.give(self, command: Command) -> Text {
   claim before Cell.obey(_, side, given) { side == @side and given == command }
 
-  with_cell(cell => {
-    cell.obey(@side, command)
-    replies.status(cell, @side)
+  // A refusal may begin a deadlock, so the change mustn't be dropped.
+  claim with_cell never failed
+
+  outcome = with_cell(cell => {
+    cell.obey(@side, command) catch refusal { return Outcome.refused(refusal) }
+    Outcome.obeyed(replies.status(cell, @side))
   })
+
+  match outcome {
+    :obeyed(reply) => reply
+    :refused(refusal) => fail refusal
+  }
 }
 
 pub fn handle_connection(edit connection: listener.Connection) {
@@ -116,21 +128,20 @@ fn answer(
 
 fn status(side: Side) -> Text { with_cell(cell => replies.status(cell, side)) }
 
-// Returns once the arm has finished its move, or `limit` has passed.
+// Returns once the arm has finished its move or `limit` has passed, and fails if a deadlock lasts.
 fn wait_until_idle(edit connection: listener.Connection, side: Side, limit: Duration) {
   connection.flush()
   start = Clock.monotonic()
   loop {
-    (is_idle, arrival) = with_cell(cell => {
-      (cell.traffic.arm(side).activity is :idle, cell.traffic.next_arrival())
+    (time_left, arrival) = with_cell(cell => {
+      (waits.time_left(cell.traffic, side, start, limit), cell.traffic.next_arrival())
     })
 
-    now = Clock.monotonic()
-    if is_idle or now - start >= limit { return }
+    rest = time_left else return
     if listener.is_draining() { fail listener.EndReason.draining }
 
-    var pause = min(limit - (now - start), shutdown_check_interval)
-    if arrival is some(time) { pause = min(pause, time - now) }
+    var pause = min(rest, check_interval)
+    if arrival is some(time) { pause = min(pause, time - Clock.monotonic()) }
     watch_caller(edit connection, pause, () => {
       shared_state.read(SharedCell, cell => cell.traffic.next_arrival() != arrival)
     })

@@ -10,16 +10,28 @@ import ./plan { Goal, is_possible }
 import ./refusal { Refusal }
 import ./sweep { Move, apart_is_clear, are_clear }
 
+// The arm on `waiter` is waiting for the other, whose move to `wants` was refused because of that.
+pub data Deadlock { waiter: Side, since: MonotonicTime, wants: Point }
+
 pub type Traffic {
   pub readonly left: Arm,
   pub readonly right: Arm,
   pub readonly now: MonotonicTime,
+  pub readonly deadlock: Deadlock? = none,
 }
   claim @left.stance.side == :left and @right.stance.side == :right
   claim are_apart(@left.reserved, @right.reserved)
   claim waits_only_for(@left, @right.reserved) and waits_only_for(@right, @left.reserved)
   claim not (@left.activity is :waiting(..) and @right.activity is :waiting(..))
   claim is_on_time(@left, @now) and is_on_time(@right, @now)
+
+  // Nobody is told of a deadlock that's over.
+  claim if @deadlock is some(deadlock) {
+    deadlock.since <= @now and match deadlock.waiter {
+      :left => @left.activity is :waiting(..) and @right.activity is :idle
+      :right => @right.activity is :waiting(..) and @left.activity is :idle
+    }
+  }
 
 // A move has begun by now, and its arrival isn't overdue.
 spec fn is_on_time(arm: Arm, now: MonotonicTime) -> Bool {
@@ -40,6 +52,16 @@ pub fn Traffic.arm(self, side: Side) -> read Arm {
 }
 
 pub fn Traffic.pose(self, side: Side) -> Pose { @arm(side).pose(@now) }
+
+// The arm on `side` has to be waiting.
+pub fn Traffic.blocked_near(self, side: Side) -> Point {
+  @arm(side).blocked_near(@arm(side.other()).reserved) else panic("the arm isn't waiting")
+}
+
+// Returns the deadlock in which the arm on `side` is the one that's waiting.
+pub fn Traffic.deadlock_of(self, side: Side) -> Deadlock? {
+  if @deadlock?.waiter == side { @deadlock } else { none }
+}
 
 // The arms never touch, at any time that the cell has been brought up to.
 pub proof fn arms_never_touch(traffic: Traffic) {
@@ -96,6 +118,7 @@ pub fn Traffic.advance(edit self, now: MonotonicTime) {
   claim carries_on(old @left, @left) and carries_on(old @right, @right)
   claim keeps_time(old @left, old @right, @left, now)
   claim keeps_time(old @right, old @left, @right, now)
+  claim @deadlock == old @deadlock
 
   // No arrival is left overdue, so whoever waits for the next one has some time to sleep.
   claim @now == now
@@ -135,15 +158,31 @@ pub spec fn has_set_out(arm: Arm, other: Arm, goal: Goal, now: MonotonicTime) ->
   }
 }
 
+// The deadlock after the arm on `side` has asked for a move. One begins with a move that's refused
+// only because both arms would be left waiting, and lasts until the refused arm starts a move.
+pub spec fn deadlock_after(before: Traffic, side: Side, goal: Goal) -> Deadlock? {
+  arm = before.arm(side)
+  if can_move(arm, before.arm(side.other()), goal) { return none }
+  if arm.activity is not :idle or not is_possible(arm.stance, goal) { return before.deadlock }
+  since = if before.deadlock is some(earlier) { earlier.since } else { before.now }
+  Deadlock { waiter: side.other(), since, wants: goal.target }
+}
+
 // Starts a move, or leaves it waiting for the other arm, or refuses it.
 pub fn Traffic.request(edit self, side: Side, goal: Goal) {
-  claim if fails { identical(self, old self) }
+  claim if fails { identical(@arm(side), (old self).arm(side)) }
   claim identical(@arm(side.other()), (old self).arm(side.other()))
   claim @arm(side).stance == (old self).arm(side).stance
   claim if succeeds { @arm(side).goal() == goal }
   claim @now == old @now
   claim succeeds == can_move((old self).arm(side), (old self).arm(side.other()), goal)
   claim if succeeds { has_set_out(@arm(side), @arm(side.other()), goal, @now) }
+  claim @deadlock == deadlock_after(old self, side, goal)
+
+  // Only a move that starts ends a deadlock, so a caller can't hide one by trying again.
+  claim if old @deadlock is some(earlier) and @arm(side).activity is not :moving(..) {
+    @deadlock is some(deadlock) and deadlock.since == earlier.since
+  }
 
   other = @arm(side.other())
   var arm = copy @arm(side)
@@ -151,12 +190,20 @@ pub fn Traffic.request(edit self, side: Side, goal: Goal) {
   arm.aim(goal)
   arm.start_if_clear(other.reserved, @now)
   if arm.blocked_near(other.reserved) is some(near) and other.activity is :waiting(wanted, _) {
+    @deadlock = Deadlock {
+      waiter: side.other(),
+      since: @deadlock?.since else @now,
+      wants: goal.target,
+    }
+
     fail Refusal.deadlock(side.other(), near, wanted.target)
   }
 
+  @deadlock = none
   if side is :left { @left = arm } else { @right = arm }
 }
 
 pub fn Traffic.withdraw(edit self, side: Side) {
+  if @deadlock_of(side) is not none { @deadlock = none }
   if side is :left { @left.withdraw() } else { @right.withdraw() }
 }
