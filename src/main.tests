@@ -441,6 +441,50 @@ test "a part that can't be handled is refused with the reason" with scenarios {
   })
 }
 
+// Runs a program, and returns its replies without their explanations.
+fn run_briefly(connection: Str, lines: [Str]) -> List<Text> {
+  run_program(connection, lines).map(reply => "{reply.cut_text(" -- ").0}")
+}
+
+// The second move is out of reach.
+fn carry_bolt_too_far(control: Str) -> List<Text> {
+  run_briefly("ann", [
+    control,
+    "add bolt -200 200",
+    "move -200 200",
+    "wait",
+    "pick",
+    "move 300 0",
+    "wait",
+    "place",
+    "parts",
+  ])
+}
+
+test "a strict program halts at a refusal, with the part still in its gripper" with scenarios {
+  with_server(() => {
+    replies = carry_bolt_too_far("control left strict")
+    expect replies[5..] == [
+      "refused too_far near=300,0",
+      "refused halted after=too_far",
+      "refused halted after=too_far",
+      "ok bolt=left",
+    ]
+
+    resumed = run_briefly("ann", ["resume", "move 0 0", "wait", "place", "parts", "place", "home"])
+    expect fields(resumed[0], "state at holding") == "state=idle at=-200,200 holding=bolt"
+    expect resumed[4..]
+      == ["ok bolt=0,0", "refused gripper_empty", "refused halted after=gripper_empty"]
+  })
+}
+
+test "a plain program runs on after a refusal" with scenarios {
+  with_server(() => {
+    replies = carry_bolt_too_far("control left")
+    expect replies[5] == "refused too_far near=300,0" and replies[8] == "ok bolt=-200,200"
+  })
+}
+
 // A plain model of the cell, in the protocol's own words. Its arms go only to their homes and to
 // the middle, so it needs no geometry, and it's only compared once they've come to rest.
 type Model { arms: List<ModelArm>, parts: Map<Text, Text> = Map() }
