@@ -487,7 +487,13 @@ test "a plain program runs on after a refusal" with scenarios {
 
 // A plain model of the cell, in the protocol's own words. Its arms go only to their homes and to
 // the middle, so it needs no geometry, and it's only compared once they've come to rest.
-type Model { arms: List<ModelArm>, parts: Map<Text, Text> = Map() }
+type Model {
+  arms: List<ModelArm>,
+  parts: Map<Text, Text> = Map(),
+  strict_callers: Set<Text> = Set(),
+  halts: Map<Text, Text> = Map(),  // why each caller that's halted is
+}
+
 type ModelArm { side: Text, home: Text, at: Text, is_waiting: Bool = false, caller: Text? = none }
 
 const middle = "0,0"
@@ -504,6 +510,8 @@ fn Model.part_at(self, place: Str) -> Text? {
 fn Model.arm_of(self, caller: Str) -> Int? { @arms.find_where(arm => arm.caller == caller) }
 
 fn Model.hang_up(edit self, caller: Str) {
+  @strict_callers.swap_remove(caller)
+  @halts.swap_remove(caller)
   index = @arm_of(caller) else return
   @arms[index].caller = none
   @arms[index].is_waiting = false
@@ -512,11 +520,27 @@ fn Model.hang_up(edit self, caller: Str) {
 // Returns the reason if the line should be refused.
 fn Model.answer(edit self, caller: Str, line: Str) -> Text? {
   words = line.words().list()
-  if words is ["control", side] {
+  if words is ["move", _] { return @refuse(caller, "usage") }
+  if words[0] is "move" | "line" | "home" | "wait" | "pick" | "place" | "add" | "remove"
+      and @halts.get(caller) is some(reason) {
+    return "halted after={reason}"
+  }
+
+  @refuse(caller, try @carry_out(caller, words))
+}
+
+fn Model.refuse(edit self, caller: Str, reason: Str) -> Text {
+  if @strict_callers.has(caller) and not @halts.has(caller) { @halts[caller] = reason }
+  reason
+}
+
+fn Model.carry_out(edit self, caller: Str, words: [Str]) -> Text? {
+  if words is ["control", side, ..] {
     if @arm_of(caller) is not none { return "has_arm" }
     edit wanted = @arms[if side == "left" { 0 } else { 1 }]
     if wanted.caller is not none { return "arm_taken" }
     wanted.caller = caller
+    if words.has("strict") { @strict_callers.add(caller) }
     return none
   }
 
@@ -524,6 +548,8 @@ fn Model.answer(edit self, caller: Str, line: Str) -> Text? {
   arm = copy @arms[index]
   match words {
     ["cancel"] => @arms[index].is_waiting = false
+    ["resume"] => _ = @halts.swap_remove(caller)
+    ["wait", "0"] => {}
     ["add", name, x, y] => {
       if @parts.has(name) { return "name_taken" }
       if @part_at("{x},{y}") is not none { return "occupied" }
@@ -535,6 +561,7 @@ fn Model.answer(edit self, caller: Str, line: Str) -> Text? {
       @parts.swap_remove(name)
     }
     _ if arm.is_waiting => return "busy"
+    ["line", "0", "9000"] => return "too_far"
     ["move", "0", "0", "cw"] => @arms[index].is_waiting = true
     ["home"] => @arms[index].at = arm.home
     ["pick"] => {
@@ -580,14 +607,14 @@ const model_lines: List<Text> = [
   "add cog 350 -350", "add nut 0 0", "remove bolt", "remove nut",
 ]
 
-test "whatever three callers send, the server agrees with a plain model" (seed: Int)
-    with scenarios {
+// A caller without an arm is likely to send one of the first two lines, which ask for one.
+fn compare_with_model(seed: Int, lines: [Text]) {
   with_server(() => {
     var rng = random.new(seed), model = Model.new()
     for _ in 0..80 {
       caller = "caller-{rng.below(3)}"
       is_eager = model.arm_of(caller) is none and rng.below(2) == 0
-      line = model_lines[rng.below(if is_eager { 2 } else { model_lines.size })]
+      line = lines[rng.below(if is_eager { 2 } else { lines.size })]
       match line {
         "quit" => expect ask(caller, line) == "ok"
         "hang up" => _ = ask(caller, "parts")
@@ -604,6 +631,29 @@ test "whatever three callers send, the server agrees with a plain model" (seed: 
       expect_same_cell(model)
     }
   })
+}
+
+test "whatever three callers send, the server agrees with a plain model" (seed: Int)
+    with scenarios {
+  compare_with_model(seed, model_lines)
+}
+
+const strict_lines: List<Text> = [
+  "control left strict",
+  "control right strict",
+  "resume",
+  "resume",
+  "resume",
+  "resume",
+  "resume",
+  "wait 0",
+  "move 5",
+  "line 0 9000",
+]
+
+test "after any refusal, a strict caller changes nothing until it resumes" (seed: Int)
+    with scenarios {
+  compare_with_model(seed, strict_lines + model_lines)
 }
 
 // What the caller of the arm that's in the way may do. The points are for the right arm.
