@@ -9,8 +9,6 @@
   empty table.
 - **How long may a move wait?** The spec gives no limit, so it waits until the way is clear or its
   caller withdraws it, even if the arm that's in the way has no caller.
-- **Should a refusal stop the lines that were sent after it?** They still run. If `move`, `wait` and
-  `place` are sent together and the move is refused, the part is put down where the arm stands.
 - **Should a move that makes no room end a deadlock?** Any move that the refused arm starts does,
   even one to where it already stands. So if its caller shifts a little and tries again, more often
   than every two seconds, a `wait` with no limit for the other arm never hears of it.
@@ -31,6 +29,8 @@
 6. Nobody else commands my arm.
 7. If a deadlock lasts, both callers hear of it, even one that's in a `wait` with no limit.
 8. A refusal never starts or drops a move, and never changes a part.
+9. After a refusal on a strict connection, nothing that I sent later moves my arm or changes a part
+   until I send `resume`.
 
 ## Other rules
 - Arms that would pass within about 12 mm of each other may count as overlapping.
@@ -38,6 +38,7 @@
 - Once its way is clear, a waiting move starts before any later move of the other arm. Until then,
   the other arm may keep moving within that way.
 - After a refusal that closes the connection, the caller has left, so its waiting move is dropped.
+- A `control … strict` that's refused, even with `has_arm`, doesn't make the connection strict.
 - A part stays in the gripper when its caller leaves.
 - Either caller may add or remove any part that isn't held, even while its own arm moves. A part's
   name is up to 32 ASCII letters, digits or underscores.

@@ -8,10 +8,10 @@ reason.
     stet build
     tmp/main --listen 127.0.0.1:9000
 
-This program, for bash, carries a bolt to the middle of the table:
+This program, for bash, carries a bolt to the middle of the table, and halts if a line is refused:
 
     exec 3<>/dev/tcp/127.0.0.1/9000
-    printf '%s\n' 'control left' 'add bolt -200 200' 'move -200 200' wait pick \
+    printf '%s\n' 'control left strict' 'add bolt -200 200' 'move -200 200' wait pick \
       'line 0 0' wait place parts quit >&3
     cat <&3
 
@@ -45,6 +45,7 @@ A request is a line of up to 256 bytes, and gets one line in reply. Anyone may s
 | Request | What it does |
 |-|-|
 | `control left` or `right` | Takes that arm until the connection ends |
+| `control left strict` or `right strict` | Takes that arm, and makes the connection halt at a refusal |
 | `status left` or `right` | Reports on that arm |
 | `parts` | Lists each part's position, or the arm that holds it: `ok bolt=0,0 nut=left` |
 | `quit` | Ends the connection |
@@ -61,11 +62,13 @@ These need an arm, and reply with its status:
 | `pick` | Takes the part that's within 10 mm of the gripper |
 | `place` | Puts the held part down under the gripper |
 | `add NAME X Y`, `remove NAME` | Puts a new part on the table, or takes one away |
+| `resume` | Ends a halt, and is harmless if there's none |
 
-A move replies at once and then takes real time, so follow it with `wait`. A refusal doesn't stop the
-lines that you've already sent. Keep your side of the connection open until the last reply: closing
-it ends a `wait`, frees the arm and drops a waiting move. If you send more than 4 MB ahead of the
-replies, every line still runs, but a close may go unnoticed until that `wait` is over.
+A move replies at once and then takes real time, so follow it with `wait`. Unless the connection is
+strict, a refusal doesn't stop the lines that you've already sent. Keep your side of the connection
+open until the last reply: closing it ends a `wait`, frees the arm and drops a waiting move. If you
+send more than 4 MB ahead of the replies, every line still runs, but a close may go unnoticed until
+that `wait` is over.
 
 A status has these fields. What follows ` -- ` in any reply is for a person to read.
 
@@ -77,8 +80,8 @@ A status has these fields. What follows ` -- ` in any reply is for a person to r
   point of the overlap `near`, and a `cause`. That's `path` if the other arm is moving, `arm` if
   it's standing, and `deadlock` during one. The move starts by itself when the way is clear.
 
-A request that's refused gets `refused REASON … -- explanation`. It may begin a deadlock, and
-changes nothing else.
+A request that's refused gets `refused REASON … -- explanation`. It may begin a deadlock or a
+halt, and changes nothing else.
 
 | Reason | Meaning |
 |-|-|
@@ -89,6 +92,7 @@ changes nothing else.
 | `arm_taken`, `has_arm`, `no_arm` | An arm has one caller, and a caller has one arm |
 | `nothing_to_pick`, `gripper_full`, `gripper_empty`, `occupied`, `off_table` | The part can't be picked or put there |
 | `name_taken`, `no_part`, `part_held` | The part can't be added or removed |
+| `halted` | The connection is strict, and an earlier request was refused |
 | `usage` | The arguments are wrong |
 | `unknown_command`, `too_long`, `full`, `stopping` | The server then closes the connection |
 
@@ -102,6 +106,17 @@ refusals don't restart it, and it goes on if the refused caller leaves.
   `refused deadlock blocked_by=SIDE near=X,Y wants=X,Y`. So the other arm has time to step aside. A
   `wait` whose limit comes no later gets the status, as usual.
 - The move goes on waiting. Its caller may `cancel`, or `wait` again.
+
+### Halts
+Any refusal halts a strict connection, including `usage` and a refused `wait`. Use one whenever you
+send lines ahead of their replies.
+
+- During a halt, a well-formed `move`, `line`, `home`, `wait`, `pick`, `place`, `add` or `remove` at
+  once gets `refused halted after=REASON`, with the reason of the refusal that began it. Other
+  requests are answered as usual, so you can still `cancel`.
+- A move that was already accepted carries on, whether it's moving or waiting.
+- `resume` ends the halt, and the connection stays strict.
+- The other caller, and this arm's next caller, aren't halted.
 
 ## What's proved, and what's tested
 The proofs stop at the trigonometry. They take three things as the code works them out: the angles
@@ -137,6 +152,9 @@ that are drawn for one pose. Those three are only tested.
 - **Callers.** A connection commands only an arm that it has taken and still has, and an arm that
   has a caller can't be taken. A command doesn't change the other arm's move or what it holds.
   Freeing an arm drops its waiting move and starts no other.
+- **Halts.** Once a strict connection has had a refusal, it gives its arm no command but `cancel`
+  until it sends `resume`. That a `wait` is refused too, and that commands run again after `resume`,
+  are only tested.
 
 **Checked at run time:** the homes are in reach and don't overlap, no shape is drawn off the grid,
 and the clock never goes back.
@@ -151,7 +169,8 @@ and the clock never goes back.
 - Which reason a refusal gives.
 - The protocol: reading requests, wording replies, when `wait` replies, noticing that a caller has
   left and freeing only its arm, callers who act at once, and shutdown. Random commands from three
-  callers are compared with a plain model, and so are the replies to a `wait` in random deadlocks.
+  callers, strict or plain, are compared with a plain model, and so are the replies to a `wait` in
+  random deadlocks.
 
 ## The code
 Each file in src/ builds on those before it.

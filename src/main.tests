@@ -49,7 +49,8 @@ test "of callers who ask for an arm at once, one gets it" with scenarios {
 
 test "a mistyped argument is explained, and anything else ends the connection" with scenarios {
   with_server(() => {
-    expect send("ann", "\r\ncontrol middle\r\n") == "refused usage -- write: control left|right"
+    expect send("ann", "\r\ncontrol middle\r\n")
+      == "refused usage -- write: control left|right [strict]"
 
     unknown = write_bytes("ann", "dance\ncontrol left\n", 1s)
     expect unknown.bytes() == "refused unknown_command -- that isn't a command\n"
@@ -288,10 +289,10 @@ test "a shutdown ends a wait" with scenarios {
 }
 
 // Each arm stands in the other's way, and the left one waits to go where the right one is.
-fn with_left_waiting(scenario: fn()) {
-  with_both_arms(() => {
-    _ = run_program("left", ["move -60 100", "wait"])
-    _ = run_program("right", ["move 60 -100", "wait"])
+fn with_left_waiting(control: Str = "control left", scenario: fn()) {
+  with_server(() => {
+    _ = run_program("left", [control, "move -60 100", "wait"])
+    _ = run_program("right", ["control right", "move 60 -100", "wait"])
     expect fields(ask("left", "move 60 -100"), "state cause") == "state=waiting cause=arm"
     scenario()
   })
@@ -441,9 +442,11 @@ test "a part that can't be handled is refused with the reason" with scenarios {
   })
 }
 
-// Runs a program, and returns its replies without their explanations.
+// Returns a reply without its explanation.
+fn brief(reply: Str) -> Text { reply.cut_text(" -- ").0 }
+
 fn run_briefly(connection: Str, lines: [Str]) -> List<Text> {
-  run_program(connection, lines).map(reply => "{reply.cut_text(" -- ").0}")
+  run_program(connection, lines).map(reply => brief(reply))
 }
 
 // The second move is out of reach.
@@ -482,6 +485,75 @@ test "a plain program runs on after a refusal" with scenarios {
   with_server(() => {
     replies = carry_bolt_too_far("control left")
     expect replies[5] == "refused too_far near=300,0" and replies[8] == "ok bolt=-200,200"
+  })
+}
+
+test "a mistyped line halts just its own connection, and a started move carries on" with scenarios {
+  with_server(() => {
+    replies = run_briefly("ann", ["control left strict", "move 0 0", "move 5", "move 6", "home"])
+    expect replies[2..] == ["refused usage", "refused usage", "refused halted after=usage"]
+    wait(2s)
+    expect state_of("left") == "state=idle at=0,0"
+
+    expect run_briefly("bob", ["resume", "control right loose"])
+      == ["refused no_arm", "refused usage"]
+    expect run_program("bob", ["control right strict", "add nut 200 200"])
+      .all(reply => reply.starts_with("ok arm=right "))
+
+    expect ask("ann", "quit") == "ok"
+    expect fields(run_program("cy", ["control left", "home"])[1], "state") == "state=moving"
+  })
+}
+
+test "a halt keeps its first reason, and other requests are answered as usual" with scenarios {
+  with_server(() => {
+    _ = run_program("ann", ["control left strict", "move 0 0", "control right"])
+    expect run_briefly("ann", ["cancel", "control left", "wait soon", "parts"])
+      == ["refused busy", "refused has_arm", "refused usage", "ok"]
+    expect fields(ask("ann", "status left"), "state") == "state=moving"
+    expect ask("ann", "wait")
+      == "refused halted after=has_arm -- an earlier request was refused, so send resume to go on"
+
+    (line, start) =
+      each(("dance\n", "refused unknown_command"), ("x".repeat(300), "refused too_long"))
+    last = write_bytes("ann", line, 1s)
+    expect last.bytes().starts_with(start) and last.is_closed()
+  })
+}
+
+test "a control that's refused doesn't make a connection strict" with scenarios {
+  with_server(() => {
+    replies = run_briefly("ann", ["control left", "control left strict", "place", "move 0 0"])
+    expect replies[1..3] == ["refused has_arm", "refused gripper_empty"]
+    expect fields(replies[3], "state") == "state=moving"
+  })
+}
+
+test "a deadlock halts a strict program in its wait, and its move goes on waiting" with scenarios {
+  with_left_waiting(control: "control left strict", () => {
+    expect send("left", "wait\nhome\nwait\n") == ""
+    due = Clock.monotonic() + 2s
+    expect ask("right", "move -60 100").starts_with("refused deadlock ")
+    expect listen("left", due - 20ms - Clock.monotonic()) == ""
+    expect listen("left", 40ms).lines().map(reply => brief(reply)) == [
+      "refused deadlock blocked_by=right near=33,-98 wants=-60,100",
+      "refused halted after=deadlock",
+      "refused halted after=deadlock",
+    ]
+
+    expect state_of("left") == "state=waiting at=-60,100"
+    expect fields(ask("left", "cancel"), "state") == "state=idle"
+    expect brief(ask("left", "home")) == "refused halted after=deadlock"
+    expect fields(run_program("left", ["resume", "home"])[1], "state") == "state=moving"
+  })
+}
+
+test "a waiting move still starts while its caller is halted" with scenarios {
+  with_left_waiting(control: "control left strict", () => {
+    expect run_briefly("left", ["home", "wait"]) == ["refused busy", "refused halted after=busy"]
+    _ = ask("right", "home")
+    wait(5s)
+    expect state_of("left") == "state=idle at=60,-100"
   })
 }
 

@@ -5,7 +5,14 @@ import ./layout { Coordinate, Point, Side, max_coordinate }
 import ./parts { Name, max_name_size }
 import ./plan { Goal, Route }
 
-pub type Request = control(Side) | status(Side) | parts | command(Command) | wait(Duration) | quit
+pub type Request =
+  | control(side: Side, is_strict: Bool)
+  | status(Side)
+  | parts
+  | command(Command)
+  | wait(Duration)
+  | resume
+  | quit
 
 pub type BadLine =
   | unknown_command
@@ -16,13 +23,14 @@ const names = "NAME is up to {max_name_size} letters, digits or underscores"
 
 fn usage_of(command: Str) -> Text? {
   match command {
-    "control" | "status" => "{command} left|right"
+    "control" => "control left|right [strict]"
+    "status" => "status left|right"
     "move" => "move X Y [cw|ccw], where {coordinates}"
     "line" => "line X Y, where {coordinates}"
     "wait" => "wait [MILLISECONDS]"
     "add" => "add NAME X Y, where {names}, and {coordinates}"
     "remove" => "remove NAME, where {names}"
-    "home" | "cancel" | "pick" | "place" | "parts" | "quit" => "{command}"
+    "home" | "cancel" | "pick" | "place" | "parts" | "resume" | "quit" => "{command}"
     else => none
   }
 }
@@ -36,7 +44,8 @@ pub fn parse(line: [u8]) -> Request {
 
 fn parse_words(words: [Str]) -> Request? {
   match words {
-    ["control", side] => :control(try Side.from_name(side))
+    ["control", side] => :control(try Side.from_name(side), false)
+    ["control", side, "strict"] => :control(try Side.from_name(side), true)
     ["status", side] => :status(try Side.from_name(side))
     ["move", x, y] => parse_move(x, y, :joints(none))
     ["move", x, y, bend] => parse_move(x, y, :joints(try Bend.from_name(bend)))
@@ -50,6 +59,7 @@ fn parse_words(words: [Str]) -> Request? {
     ["parts"] => :parts
     ["wait"] => :wait(forever)
     ["wait", limit] => :wait(Duration.from_ms(try limit.parse_digits(10)))
+    ["resume"] => :resume
     ["quit"] => :quit
     else => none
   }

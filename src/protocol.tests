@@ -20,6 +20,10 @@ test "a known command with bad arguments gets its usage" {
     "remove {"x".repeat(33)}",
     "home now",
     "status",
+    "status left strict",
+    "control strict",
+    "control left strict strict",
+    "resume now",
   )
   expect parse(line) fails :usage(_)
 }

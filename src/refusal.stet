@@ -3,8 +3,9 @@ import ./layout { Point, Side }
 
 pub type Refusal =
   | arm_taken(Side)
-  | has_arm(Side)  // The caller already commands this arm.
-  | no_arm         // The caller doesn't command an arm.
+  | has_arm(Side)        // The caller already commands this arm.
+  | no_arm               // The caller doesn't command an arm.
+  | halted(after: Text)  // This holds the reason of the refusal that halted the connection.
   // These hold the target, or the point on a straight line, that the gripper can't be at.
   | too_far(Point)
   | too_close(Point)
@@ -23,3 +24,8 @@ pub type Refusal =
   | occupied(part: Text)
   | gripper_full(part: Text)
   | gripper_empty
+
+// Returns the word that follows `refused` in the reply.
+pub fn Refusal.reason(self) -> Text {
+  if self is :wait_deadlocked(..) { "deadlock" } else { @name }
+}

@@ -20,6 +20,8 @@ pub fn refused(refusal: Refusal) -> Text {
     :arm_taken(side) => "arm_taken -- the {side.name} arm has another caller"
     :has_arm(side) => "has_arm -- you already command the {side.name} arm"
     :no_arm => "no_arm -- take an arm first, with: control left|right"
+    :halted(reason) =>
+      "halted after={reason} -- an earlier request was refused, so send resume to go on"
     :too_far(point) => "too_far near={point} -- the arm can't stretch that far"
     :too_close(point) => "too_close near={point} -- the arm can't fold that close to its base"
     :shoulder_limit(point) => "shoulder_limit near={point} -- the shoulder can't turn that far"

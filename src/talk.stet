@@ -35,14 +35,17 @@ fn with_cell<R: Owned, E>(action: pure fn(edit Cell) -> R fails E) -> R fails E 
   })
 }
 
-// The right to command an arm. However its connection ends, the cleanup frees the arm.
-unique type Control { side: Side } cleanup leave(side)
+// A strict connection halts at a refusal, and keeps that refusal's reason until it resumes.
+type Mode = plain | strict | halted(after: Text)
 
-fn take_control(side: Side) -> Control {
+// The right to command an arm. However its connection ends, the cleanup frees the arm.
+unique type Control { side: Side, mode: Mode } cleanup leave(side)
+
+fn take_control(side: Side, is_strict: Bool) -> Control {
   claim if succeeds { result.side == side and Cell.join(side: side) returned _ }
 
   with_cell(cell => cell.join(side))
-  Control { side }
+  Control { side, mode: if is_strict { :strict } else { :plain } }
 }
 
 fn leave(side: Side) {
@@ -50,6 +53,21 @@ fn leave(side: Side) {
   claim before Cell.leave(_, freed) { freed == side }
 
   with_cell(cell => cell.leave(side))
+}
+
+fn halt_if_strict(edit control: Control?, reason: Str) {
+  if edit control is some(held) and held.mode is :strict { held.mode = :halted(reason) }
+}
+
+fn Control.resume(edit self) {
+  if @mode is :halted(_) { @mode = :strict }
+}
+
+fn is_refused_in_a_halt(request: protocol.Request) -> Bool {
+  match request {
+    :command(:cancel) | :control(..) | :status(_) | :parts | :resume | :quit => false
+    :command(_) | :wait(_) => true
+  }
 }
 
 type Outcome = obeyed(status: Text) | refused(Refusal)
@@ -71,14 +89,29 @@ fn Control.give(self, command: Command) -> Text {
   }
 }
 
+// Whether the connection is strict, and has had a refusal since it last sent `resume`.
+spec fn must_halt() -> Bool {
+  not after answer(_, _, request) returned _ {
+    request is not :control(_, true)
+      or (after protocol.parse failed _ { protocol.parse returned :resume }
+        and after answer failed _ { protocol.parse returned :resume })
+  }
+}
+
 pub fn handle_connection(edit connection: listener.Connection) {
   // A connection commands only an arm that it has taken, and still has.
   claim before Cell.obey(_, side, _) { Cell.join(side: side) returned _ and not Cell.leave called }
+
+  // After a refusal, nothing that a strict caller sent moves its arm or changes a part.
+  claim before Cell.obey(_, _, command) { command is :cancel or not must_halt() }
 
   var control: Control? = none
   loop {
     invariant if control is some(held) { Cell.join(side: held.side) returned _ }
     invariant not Cell.leave called
+    invariant (any answer(_, _, asked) returned _ { asked is :control(_, true) })
+      == (control is some(held) and held.mode is not :plain)
+    invariant must_halt() == (control is some(held) and held.mode is :halted(_))
 
     connection.mark_idle()  // A shutdown doesn't wait for a connection that is between requests.
     line = connection.read_line(max_line_size)
@@ -87,10 +120,12 @@ pub fn handle_connection(edit connection: listener.Connection) {
     request = protocol.parse(line) catch bad {
       connection.send("{replies.bad_line(bad)}\n")
       if bad is :unknown_command { return }  // The caller may be speaking some other protocol.
+      halt_if_strict(edit control, bad.name)
       continue
     }
 
     reply = answer(edit connection, edit control, request) catch Refusal(refusal) {
+      halt_if_strict(edit control, refusal.reason())
       replies.refused(refusal)
     }
 
@@ -104,10 +139,14 @@ fn answer(
   edit control: Control?,
   request: protocol.Request,
 ) -> Text {
+  if control?.mode is some(:halted(reason)) and is_refused_in_a_halt(request) {
+    fail Refusal.halted(reason)
+  }
+
   match request {
-    :control(side) => {
+    :control(side, is_strict) => {
       if control is some(held) { fail Refusal.has_arm(held.side) }
-      control = take_control(side)
+      control = take_control(side, is_strict)
       connection.idle_timeout = forever  // A person may be typing. TCP keepalive drops a dead one.
       status(side)
     }
@@ -118,6 +157,11 @@ fn answer(
       side = control?.side else fail Refusal.no_arm
       wait_until_idle(edit connection, side, limit)
       status(side)
+    }
+    :resume => {
+      edit held = control else fail Refusal.no_arm
+      held.resume()
+      status(held.side)
     }
     :quit => {
       control = none
