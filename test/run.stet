@@ -135,11 +135,44 @@ fn stay_through_a_long_program(port: net.Port) {
   }
 
   (_, replies) = tasks.all(() => right.add("{program}quit\n".bytes), () => read_to_end(right))
+  check_replies(replies, expected)
+}
+
+// Panics unless each reply has its words in it, and there's one more for `quit`.
+fn check_replies(replies: Str, expected: [Text]) {
   lines = replies.lines()
   if lines.size != expected.size + 1 { panic("a long program got {lines.size} replies") }
   for index, words in expected {
     if not lines[index].contains(words) { panic("line {index} got {lines[index]}") }
   }
+}
+
+// A wait hears of a deadlock even with 16 MB of a strict program behind it, none of which then runs
+// until its `resume`. Both arms have to be at home, and the right one is left there.
+fn halt_a_long_program(port: net.Port, left: net.Conn) {
+  right = connect(port)
+  _ = ask(right, "control right strict")
+  _ = ask(left, "move -60 100")
+  _ = ask(left, "wait", "state=idle at=-60,100")
+  _ = ask(right, "move 60 -100")
+  _ = ask(right, "wait", "state=idle at=60,-100")
+  _ = ask(right, "move -60 100", "cause=arm")
+
+  count = 64_000
+  program = "wait\ncancel\n{("home".pad_end(249) + "\n").repeat(count)}resume\nhome\nwait\nquit\n"
+  (_, replies, _) = tasks.all(
+    () => right.add(program.bytes),
+    () => read_to_end(right),
+    () => {
+      _ = tasks.sleep(500ms)  // By now, the wait has stopped reading ahead.
+      ask(left, "move 60 -100", "refused deadlock")
+    },
+  )
+
+  var expected: List<Text> = ["refused deadlock blocked_by=left", "state=idle at=60,-100"]
+  expected.grow_by(count, "refused halted after=deadlock")
+  expected.extend(["state=idle at=60,-100", "state=moving", "state=idle at=350,-350"])
+  check_replies(replies, expected)
 }
 
 fn main() {
@@ -156,6 +189,7 @@ fn main() {
   _ = tasks.all(() => fetch_part(left, 0), () => fetch_part(right, 40))
 
   _ = ask(right, "quit", "ok")
+  halt_a_long_program(port, left)
   _ = ask(left, "move 0 0")
   _ = ask(left, "wait", "state=idle")
   stay_through_a_long_program(port)
