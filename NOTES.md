@@ -1,22 +1,9 @@
 # Notes
 
 ## Open questions
-- **What are the real cell's measurements?** The spec gives no lengths, joint limits or speeds, so
-  the ones in README.md are made up. They have to match the product before customers rely on them.
-- **Who may connect?** The spec has no sign-in. Whoever can reach the port may take an arm that has
-  no caller.
-- **Should the cell outlive the server?** Nothing is saved. Each start has both arms at home and an
-  empty table.
-- **How long may a move wait?** The spec gives no limit, so it waits until the way is clear or its
-  caller withdraws it, even if the arm that's in the way has no caller.
 - **Should a move that makes no room end a deadlock?** Any move that the refused arm starts does,
   even one to where it already stands. So if its caller shifts a little and tries again, more often
   than every two seconds, a `wait` with no limit for the other arm never hears of it.
-- **Should a program run on once its sender has closed its sending side,** as `nc -N` does? It ends
-  at the first `wait` with no reply, since that looks just like a crash.
-- **May the server send heartbeats during a `wait`?** Without them it can't see a caller die that
-  has sent more than 4 MB ahead, as an endless loop does. That arm stays taken until the wait is
-  over, and its waiting move and the next one may still start.
 
 ## Rules that must always hold
 1. The arms never touch. A move starts only when its swept area is clear of the other arm and its
@@ -35,6 +22,7 @@
 ## Other rules
 - Arms that would pass within about 12 mm of each other may count as overlapping.
 - An arm can always go back the way that it came, unless the other arm has since moved into the way.
+- A move may wait without limit, even if the arm that's in its way has no caller.
 - Once its way is clear, a waiting move starts before any later move of the other arm. Until then,
   the other arm may keep moving within that way.
 - After a refusal that closes the connection, the caller has left, so its waiting move is dropped.
@@ -43,5 +31,6 @@
 - Either caller may add or remove any part that isn't held, even while its own arm moves. A part's
   name is up to 32 ASCII letters, digits or underscores.
 - A coordinate beyond 9999 either way is a `usage` error, and not `too_far`.
+- Closing the sending side, as `nc -N` does, ends a program at its first `wait`, with no reply.
 - A blank line gets no reply.
 - A connection without an arm is closed after a minute of silence. One with an arm may stay silent.
