@@ -1,27 +1,34 @@
 # Notes
 
 ## Open questions
-- **Should a move that makes no room end a deadlock?** Any move that the refused arm starts does,
-  even one to where it already stands. So if its caller shifts a little and tries again, more often
-  than every two seconds, a `wait` with no limit for the other arm never hears of it.
+None.
 
 ## Rules that must always hold
 1. The arms never touch. A move starts only when its swept area is clear of the other arm and its
    reserved path.
 2. An elbow never flips during a straight move.
 3. Each part is on the table or in exactly one gripper. No part is lost or doubled.
-4. The arms never wait for each other forever. A move waits only while something is in its way, and
-   one that would leave both arms waiting is refused, with the reason.
+4. The arms never wait for each other forever. A move waits only while the other arm, or a shared
+   zone that it's in, is in the way. One that would leave both arms waiting is refused, with the
+   reason.
 5. A move ends at the target that I gave, and no joint passes its limit on the way.
 6. Nobody else commands my arm.
 7. If a deadlock lasts, both callers hear of it, even one that's in a `wait` with no limit.
 8. A refusal never starts or drops a move, and never changes a part.
 9. After a refusal on a strict connection, nothing that I sent later moves my arm or changes a part
    until I send `resume`.
+10. No arm is ever in a keep-out zone, and the two arms are never in the same shared zone.
+11. If the only shared zone covers all that both arms can reach, as -240 -480 240 480 does, there's
+    never a deadlock.
 
 ## Other rules
 - Arms that would pass within about 12 mm of each other may count as overlapping.
-- An arm can always go back the way that it came, unless the other arm has since moved into the way.
+- An arm can always go back the way that it came, unless the other arm or a zone is now in the way.
+- An arm that only touches a zone's edge is in it.
+- A `near` that comes with a `zone` is a point of that zone, in the middle of the part that the move
+  would sweep. It needn't be the first point that the arm would touch.
+- If only one bend reaches a target, and it would enter a keep-out zone, the refusal is `keep_out`.
+- Names are in ASCII order, so the zone `Z` comes before `a`.
 - A move may wait without limit, even if the arm that's in its way has no caller.
 - Once its way is clear, a waiting move starts before any later move of the other arm. Until then,
   the other arm may keep moving within that way.
