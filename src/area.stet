@@ -1,9 +1,10 @@
 // A region of the cell, as a set of small squares. Once shapes have been drawn into squares,
 // whether two regions overlap is an exact question, with no rounding in it.
 import vectors { Vec2, vec2 }
-import ./layout { Point }
+import ./layout { Coordinate, Point, Rectangle }
 
-pub const square_size = 5.0  // in millimeters
+const square_width = 5  // in millimeters
+pub const square_size = F64(square_width)
 
 // The grid is centered on the origin, and holds all that either arm can cover.
 const columns = 380
@@ -45,8 +46,73 @@ pub fn Area.overlap_point(self, other: Area) -> Point? {
     if @squares[square] and other.squares[square] { shared.push(square) }
   }
 
-  middle = try shared.get(shared.size / 2)
+  middle_of(shared)
+}
+
+fn middle_of(squares: [Int]) -> Point? {
+  middle = try squares.get(squares.size / 2)
   Point.nearest(vec2(center_of(middle % columns, columns), center_of(middle / columns, rows)))
+}
+
+// Whether the square and the rectangle have a point in common, if only on an edge.
+pub spec fn touches(square: Int, rectangle: Rectangle) -> Bool {
+  x = square % columns * 5 - 950
+  y = square / columns * 5 - 600
+  rectangle.low.x - 5 <= x <= rectangle.high.x and rectangle.low.y - 5 <= y <= rectangle.high.y
+}
+
+pub spec fn enters(area: Area, rectangle: Rectangle) -> Bool {
+  any square in 0..square_count { area.squares[square] and touches(square, rectangle) }
+}
+
+pub fn Area.meets(self, rectangle: Rectangle) -> Bool {
+  claim result == enters(self, rectangle)
+
+  not @squares_touching(rectangle).is_empty()
+}
+
+// Returns a point of the rectangle, in the middle of where the area meets it.
+pub fn Area.meeting_point(self, rectangle: Rectangle) -> Point? {
+  claim (result is not none) == enters(self, rectangle)
+
+  // A square's center may be just outside a rectangle that the square touches.
+  Rectangle { low, high } = rectangle
+  center = try middle_of(@squares_touching(rectangle))
+  Point { x: center.x.clamp(low.x, high.x), y: center.y.clamp(low.y, high.y) }
+}
+
+spec fn enters_before(end: Int, area: Area, rectangle: Rectangle) -> Bool {
+  any square in 0..square_count {
+    square < end and area.squares[square] and touches(square, rectangle)
+  }
+}
+
+fn Area.squares_touching(self, rectangle: Rectangle) -> List<Int> {
+  claim result.is_empty() == not enters(self, rectangle)
+
+  (first_row, end_row) = indexes_touching(rectangle.low.y, rectangle.high.y, rows)
+  (first_column, end_column) = indexes_touching(rectangle.low.x, rectangle.high.x, columns)
+  var found = List<Int>()
+  for row in first_row..end_row {
+    invariant found.is_empty() == not enters_before(row * columns, self, rectangle)
+
+    for column in first_column..end_column {
+      invariant found.is_empty() == not enters_before(row * columns + column, self, rectangle)
+
+      square = row * columns + column
+      if @squares[square] { found.push(square) }
+    }
+  }
+
+  found
+}
+
+// Returns the first row or column that touches a range of coordinates, and the one after the last.
+// What's beyond the `count` that the grid has is left out, since no arm gets there.
+fn indexes_touching(low: Coordinate, high: Coordinate, count: Size) -> (Int, Int) {
+  first = low.ceil_div(square_width) - 1 + count / 2
+  end = high.floor_div(square_width) + 1 + count / 2
+  (max(first, 0), min(end, count))
 }
 
 pub fn Area.has(self, position: Vec2<F64>) -> Bool {

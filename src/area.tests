@@ -1,3 +1,5 @@
+import ./samples { point, rectangle }
+
 type Nearby = Int where -500 <= it <= 500
 
 fn bar(x1: F64, y1: F64, x2: F64, y2: F64) -> Area {
@@ -51,4 +53,38 @@ test "a bar has the squares that a scan of the whole grid finds" (
       if not distance.is_near(30.0, 1e-9) { expect area.has(center) == (distance < 30.0) }
     }
   }
+}
+
+test "a rectangle meets an area that it touches on any side, if only at an edge" {
+  area = bar(-100.0, 0.0, 100.0, 0.0)  // This covers -130,-30 to 130,30, with round ends.
+  gap = each(0, 1)
+  beside = each(
+    rectangle(130 + gap, -5, 200, 5),
+    rectangle(-200, -5, -130 - gap, 5),
+    rectangle(-5, 30 + gap, 5, 200),
+    rectangle(-5, -200, 5, -30 - gap),
+  )
+  expect area.meets(beside) == (gap == 0)
+}
+
+test "a rectangle may be smaller than a square, or go beyond the grid" {
+  area = bar(-100.0, 0.0, 100.0, 0.0)
+  expect area.meets(each(rectangle(1, 1, 2, 2), rectangle(-9999, -9999, 9999, 9999)))
+  expect not area.meets(
+    each(
+      rectangle(2000, -9999, 9999, 9999),
+      rectangle(-9999, -9999, -2000, 9999),
+      rectangle(-9999, 2000, 9999, 9999),
+      rectangle(-9999, -9999, 9999, -2000),
+    )
+  )
+}
+
+test "the point where an area meets a rectangle is in both" {
+  area = bar(-100.0, 0.0, 100.0, 0.0)
+  expect area.meeting_point(rectangle(0, 0, 1, 1)) == point(0, 1)
+  expect area.meeting_point(rectangle(200, 0, 201, 1)) is none
+
+  near = area.meeting_point(rectangle(90, 10, 9999, 9999)) else panic("they meet")
+  expect near.x >= 90 and near.y >= 10 and area.has(near.vector())
 }

@@ -25,6 +25,9 @@ fn nearest_coordinate(value: F64) -> Coordinate {
   value.round().to_int(-max_coordinate, max_coordinate) else panic("it's outside the cell")
 }
 
+// All that's between two corners, including the edges.
+pub data Rectangle { low: Point, high: Point } where low.x < high.x, low.y < high.y
+
 // The arms face each other, so the right one is the left one turned halfway around the origin.
 // `facing` is the sign of x in the direction that an arm faces. At `home`, an arm is out of the
 // other's reach.

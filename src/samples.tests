@@ -1,10 +1,14 @@
 // Inputs that the tests of several modules share.
 import random
 import ./kinematics { Bend, Stance }
-import ./layout { Point, Side }
+import ./layout { Point, Rectangle, Side }
 import ./path { Path }
 
 pub fn point(x: Int, y: Int) -> Point { Point { x, y } }
+
+pub fn rectangle(x1: Int, y1: Int, x2: Int, y2: Int) -> Rectangle {
+  Rectangle { low: point(x1, y1), high: point(x2, y2) }
+}
 
 // Returns a point in the square around all that an arm can reach.
 pub fn any_target(edit rng: random.Rng, side: Side) -> Point {
