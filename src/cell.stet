@@ -4,11 +4,16 @@ import ./layout { Point, Side }
 import ./parts { Name, Parts, can_pick, has_room_at, only_changed, was_picked, was_placed }
 import ./plan { Goal }
 import ./refusal { Refusal }
-import ./traffic { Deadlock, Traffic, can_move, deadlock_after, has_set_out, keeps_time }
+import ./traffic {
+  Deadlock, Traffic, can_add_zone, can_move, deadlock_after, has_set_out, has_waiting_move,
+  keeps_time, was_zoned,
+}
+import ./zones { Zone }
 
 pub type Cell { pub readonly traffic: Traffic, pub readonly parts: Frozen<Parts>, taken: Set<Side> }
-  // Only a command moves a part, and only joining or leaving changes who has an arm.
+  // Only a command changes a part or a zone, and only joining or leaving changes who has an arm.
   claim every method except [obey] { identical(@parts, old @parts) }
+  claim every method except [obey] { identical(@traffic.zones, old @traffic.zones) }
   claim every method except [join, leave] { identical(@taken, old @taken) }
   claim every method except [obey, leave] { @traffic.deadlock == old @traffic.deadlock }
 
@@ -27,6 +32,7 @@ spec fn stays_put(before: Arm, after: Arm, now: MonotonicTime) -> Bool {
 
 pub fn Cell.new(now: MonotonicTime) -> Cell {
   claim result.parts.places.is_empty() and result.taken.is_empty()
+  claim result.traffic.zones.named.is_empty()
   claim every side: Side {
     result.traffic.arm(side).activity is :idle
       and result.traffic.arm(side).stance.point == side.home
@@ -74,7 +80,16 @@ pub fn Cell.leave(edit self, side: Side) {
 }
 
 // What only an arm's own caller may ask for.
-pub type Command = move(Goal) | home | cancel | pick | place | add(Name, Point) | remove(Name)
+pub type Command =
+  | move(Goal)
+  | home
+  | cancel
+  | pick
+  | place
+  | add(Name, Point)
+  | remove(Name)
+  | zone(Name, Zone)
+  | unzone(Name)
 
 spec fn home_goal(side: Side) -> Goal {
   target = if side is :left { Point { x: -350, y: 350 } } else { Point { x: 350, y: -350 } }
@@ -95,10 +110,12 @@ spec fn is_valid(cell: Cell, side: Side, command: Command) -> Bool {
       and has_room_at(cell.parts, arm.stance.point)
     :add(name, center) => not cell.parts.places.has(name) and has_room_at(cell.parts, center)
     :remove(name) => cell.parts.places.get(name) is some(:table(_))
+    :zone(name, zone) => can_add_zone(cell.traffic, name, zone)
+    :unzone(name) => cell.traffic.zones.named.has(name) and not has_waiting_move(cell.traffic)
   }
 }
 
-// All that a command does to the arms and the parts.
+// All that a command does to the arms, the parts and the zones.
 spec fn was_obeyed(before: Cell, after: Cell, side: Side, command: Command) -> Bool {
   arm = after.traffic.arm(side)
   other = after.traffic.arm(side.other())
@@ -122,6 +139,8 @@ spec fn was_obeyed(before: Cell, after: Cell, side: Side, command: Command) -> B
       and before.parts.places.get(name) is some(:table(_))
       and not after.parts.places.has(name)
       and only_changed(before.parts, after.parts, name)
+    :zone(name, zone) => same_parts and was_zoned(before.traffic, after.traffic, name, zone)
+    :unzone(name) => same_parts and was_zoned(before.traffic, after.traffic, name, none)
   }
 }
 
@@ -132,12 +151,17 @@ pub fn Cell.obey(edit self, side: Side, command: Command) {
     :move(goal) => deadlock_after(old @traffic, side, goal)
     :home => deadlock_after(old @traffic, side, home_goal(side))
     :cancel => deadlock_after_withdrawal(old @traffic, side)
-    :pick | :place | :add(..) | :remove(_) => old @traffic.deadlock
+    :pick | :place | :add(..) | :remove(_) | :zone(..) | :unzone(_) => old @traffic.deadlock
   }
 
   // A refusal never starts or drops a move, and never changes a part.
   claim if fails {
     identical(@traffic.arm(side), (old @traffic).arm(side)) and identical(@parts, old @parts)
+  }
+
+  // The zones change only when a caller asks for that, and isn't refused.
+  claim if fails or command is not :zone(..) | :unzone(_) {
+    identical(@traffic.zones, old @traffic.zones)
   }
 
   // A caller can't move the other arm, or change what it holds.
@@ -171,6 +195,8 @@ pub fn Cell.obey(edit self, side: Side, command: Command) {
     }
     :add(name, center) => @parts.edit_value(parts => parts.add(name, center))
     :remove(name) => @parts.edit_value(parts => parts.remove(name))
+    :zone(name, zone) => @traffic.add_zone(name, zone)
+    :unzone(name) => @traffic.remove_zone(name)
   }
 }
 

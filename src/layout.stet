@@ -28,6 +28,11 @@ fn nearest_coordinate(value: F64) -> Coordinate {
 // All that's between two corners, including the edges.
 pub data Rectangle { low: Point, high: Point } where low.x < high.x, low.y < high.y
 
+// Returns none unless `low` is below `high` and to its left.
+pub fn Rectangle.between(low: Point, high: Point) -> Rectangle? {
+  if low.x < high.x and low.y < high.y { Rectangle { low, high } } else { none }
+}
+
 // The arms face each other, so the right one is the left one turned halfway around the origin.
 // `facing` is the sign of x in the direction that an arm faces. At `home`, an arm is out of the
 // other's reach.

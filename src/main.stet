@@ -25,6 +25,7 @@ claim before Cell.advance(_, now) inside talk.with_cell {
 
 claim before Cell.obey(_, _, _) inside talk.with_cell { Cell.advance returned _ }
 claim before replies.status(_, _) inside talk.with_cell { Cell.advance returned _ }
+claim before replies.zone_list(_) inside talk.with_cell { Cell.advance returned _ }
 
 // The exit code is 2 for a bad option, and 1 for any other failure.
 fn main() {

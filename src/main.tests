@@ -146,6 +146,8 @@ test "only an arm's caller can move it" with scenarios {
         "place",
         "add a 0 0",
         "remove a",
+        "zone a shared 0 0 10 10",
+        "unzone a",
       ),
     ) == "refused no_arm -- take an arm first, with: control left|right"
   })
@@ -554,6 +556,98 @@ test "a waiting move still starts while its caller is halted" with scenarios {
     _ = ask("right", "home")
     wait(5s)
     expect state_of("left") == "state=idle at=60,-100"
+  })
+}
+
+const mid = "zone mid shared -240 -480 240 480"
+
+// Sends each line in turn, and expects each to be accepted.
+fn accept(connection: Str, lines: [Str]) {
+  expect run_program(connection, lines).filter(reply => not reply.starts_with("ok arm=")) == []
+}
+
+fn refusal_of(connection: Str, line: Str) -> Text { brief(ask(connection, line)) }
+
+test "a zone that's mistyped, clashes or is one too many is refused" with scenarios {
+  with_both_arms(() => {
+    expect ask("guest", "zones") == "ok"
+    expect refusal_of("guest", mid) == "refused no_arm"
+    for rest in ["shared 0 0 0 10", "shared 10 0 0 10", "wall 0 0 10 10", "shared 0 0 10 10000"] {
+      expect refusal_of("left", "zone a {rest}") == "refused usage"
+    }
+
+    expect refusal_of("left", "unzone a") == "refused no_zone"
+    expect refusal_of("left", "zone all shared -9999 -9999 9999 9999") == "refused zone_in_use"
+    far = "2000 -9999 9999 9999"
+    accept("left", ["zone far keep_out {far}"])
+    expect ask("left", "zone far shared {far}")
+      == "refused name_taken -- another zone has that name"
+    for index in 0..31 { accept("left", ["zone far_{index} keep_out {far}"]) }
+    expect ask("left", "zone last keep_out {far}") == "refused too_many_zones -- the limit is 32"
+    accept("left", ["zone far keep_out {far}"])
+
+    // Of the reasons that apply, the first is given.
+    accept("left", ["move 0 0", "wait"])
+    accept("right", ["move 0 0"])
+    expect refusal_of("left", "zone far keep_out 0 0 9 9") == "refused name_taken"
+    expect refusal_of("left", "zone last keep_out 0 0 9 9") == "refused too_many_zones"
+    expect refusal_of("left", "unzone last") == "refused no_zone"
+    accept("right", ["cancel", "unzone far", "move 0 0"])
+    expect ask("left", "zone last keep_out 0 0 9 9")
+      == "refused busy -- the zones can't change while the right arm is waiting"
+  })
+}
+
+test "zones are listed by name, with the arm that's in each or will be" with scenarios {
+  with_both_arms(() => {
+    accept("left", [mid, "zone a keep_out 700 0 701 1", "zone Z shared 340 -10 360 10"])
+    expect ask("guest", "zones")
+      == "ok Z=shared,340,-10,360,10,right a=keep_out,700,0,701,1,- mid=shared,-240,-480,240,480,-"
+
+    accept("right", ["unzone a", "unzone Z"])
+    expect run_program("left", ["move 0 200", "zones", "wait", "home", "zones", "wait", "zones"])
+        .filter_map(reply => reply.strip_prefix("ok mid=shared,-240,-480,240,480,"))
+      == ["left", "left", "-"]
+  })
+}
+
+test "zones outlast their caller, and have nothing to do with parts" with scenarios {
+  with_both_arms(() => {
+    accept("left", ["add bolt 0 0", "zone bolt keep_out -50 -50 50 50", "add nut 40 0"])
+    close("left")
+    accept("right", ["remove bolt"])
+    expect refusal_of("right", "unzone nut") == "refused no_zone"
+    expect run_program("guest", ["zones", "parts"])
+      == ["ok bolt=keep_out,-50,-50,50,50,-", "ok nut=40,0"]
+  })
+}
+
+test "of different zones that are given one name at once, one is set up" with scenarios {
+  with_both_arms(() => {
+    (left, right) = simulate(only: [], () => {
+      tasks.all(() => ask("left", mid), () => ask("right", "zone mid shared 0 0 9 9"))
+    })
+
+    (loser, corners) = if left.starts_with("ok") {
+      (right, "-240,-480,240,480")
+    } else {
+      (left, "0,0,9,9")
+    }
+
+    expect brief(loser) == "refused name_taken"
+    expect ask("guest", "zones") == "ok mid=shared,{corners},-"
+  })
+}
+
+test "a zone's refusal halts a strict caller, who can then only list the zones" with scenarios {
+  with_server(() => {
+    accept("ann", ["control left strict", mid])
+    expect run_briefly("ann", ["zone mid shared 0 0 9 9", mid, "unzone mid", "zones"]) == [
+      "refused name_taken",
+      "refused halted after=name_taken",
+      "refused halted after=name_taken",
+      "ok mid=shared,-240,-480,240,480,-",
+    ]
   })
 }
 

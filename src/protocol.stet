@@ -1,14 +1,16 @@
 // Reads a line as a request.
 import ./cell { Command }
 import ./kinematics { Bend }
-import ./layout { Coordinate, Point, Side, max_coordinate }
+import ./layout { Coordinate, Point, Rectangle, Side, max_coordinate }
 import ./parts { Name, max_name_size }
 import ./plan { Goal, Route }
+import ./zones { Kind, Zone }
 
 pub type Request =
   | control(side: Side, is_strict: Bool)
   | status(Side)
   | parts
+  | zones
   | command(Command)
   | wait(Duration)
   | resume
@@ -30,7 +32,10 @@ fn usage_of(command: Str) -> Text? {
     "wait" => "wait [MILLISECONDS]"
     "add" => "add NAME X Y, where {names}, and {coordinates}"
     "remove" => "remove NAME, where {names}"
-    "home" | "cancel" | "pick" | "place" | "parts" | "resume" | "quit" => "{command}"
+    "zone" =>
+      "zone NAME shared|keep_out X1 Y1 X2 Y2, where {names}, {coordinates}, X1 < X2 and Y1 < Y2"
+    "unzone" => "unzone NAME, where {names}"
+    "home" | "cancel" | "pick" | "place" | "parts" | "zones" | "resume" | "quit" => "{command}"
     else => none
   }
 }
@@ -57,6 +62,12 @@ fn parse_words(words: [Str]) -> Request? {
     ["add", name, x, y] => :command(:add(try Name.of(name), try parse_point(x, y)))
     ["remove", name] => :command(:remove(try Name.of(name)))
     ["parts"] => :parts
+    ["zone", name, kind, x1, y1, x2, y2] => {
+      bounds = try Rectangle.between(try parse_point(x1, y1), try parse_point(x2, y2))
+      :command(:zone(try Name.of(name), Zone { kind: try Kind.from_name(kind), bounds }))
+    }
+    ["unzone", name] => :command(:unzone(try Name.of(name)))
+    ["zones"] => :zones
     ["wait"] => :wait(forever)
     ["wait", limit] => :wait(Duration.from_ms(try limit.parse_digits(10)))
     ["resume"] => :resume

@@ -24,6 +24,12 @@ test "a known command with bad arguments gets its usage" {
     "control strict",
     "control left strict strict",
     "resume now",
+    "zone a shared 0 0 10",
+    "zone a shared 0 10 10 10",
+    "zone a shared 0 10 10 0",
+    "zone a=b shared 0 0 10 10",
+    "unzone",
+    "zones all",
   )
   expect parse(line) fails :usage(_)
 }

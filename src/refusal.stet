@@ -1,5 +1,7 @@
-// Why the cell can refuse a command. A refusal never changes an arm or a part.
+// Why the cell can refuse a command. A refusal never changes an arm, a part or a zone.
 import ./layout { Point, Side }
+
+pub const max_zones = 32
 
 pub type Refusal =
   | arm_taken(Side)
@@ -24,8 +26,18 @@ pub type Refusal =
   | occupied(part: Text)
   | gripper_full(part: Text)
   | gripper_empty
+  | zone_name_taken
+  | no_zone
+  | too_many_zones
+  | zones_busy(Side)  // The zones can't change, because this arm's move is waiting.
+  | zone_in_use
 
 // Returns the word that follows `refused` in the reply.
 pub fn Refusal.reason(self) -> Text {
-  if self is :wait_deadlocked(..) { "deadlock" } else { @name }
+  match self {
+    :wait_deadlocked(..) => "deadlock"
+    :zone_name_taken => "name_taken"
+    :zones_busy(_) => "busy"
+    else => @name
+  }
 }

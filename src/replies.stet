@@ -5,8 +5,10 @@ import ./kinematics { Angle }
 import ./layout { Point, Side }
 import ./parts { Parts }
 import ./protocol { BadLine }
-import ./refusal { Refusal }
+import ./refusal { Refusal, max_zones }
 import ./sweep { Move }
+import ./traffic { Traffic }
+import ./zones { Zone }
 
 pub fn bad_line(bad: BadLine) -> Text {
   match bad {
@@ -40,6 +42,11 @@ pub fn refused(refusal: Refusal) -> Text {
     :occupied(part) => "occupied part={part} -- another part is in the way"
     :gripper_full(part) => "gripper_full part={part} -- the gripper already holds a part"
     :gripper_empty => "gripper_empty -- the gripper holds no part"
+    :zone_name_taken => "name_taken -- another zone has that name"
+    :no_zone => "no_zone -- there's no such zone"
+    :too_many_zones => "too_many_zones -- the limit is {max_zones}"
+    :zones_busy(side) => "busy -- the zones can't change while the {side.name} arm is waiting"
+    :zone_in_use => "zone_in_use -- a keep-out zone can't have an arm in it, or a shared zone both"
   }
 }
 
@@ -95,6 +102,17 @@ pub fn part_list(parts: Parts) -> Text {
       :table(center) => " {part.key}={center}"
       :gripper(side) => " {part.key}={side.name}"
     })
+  }
+
+  reply
+}
+
+pub fn zone_list(traffic: Traffic) -> Text {
+  var reply = "ok"
+  for entry in traffic.zones.named.entry_list().sorted_by(entry => entry.key[..]) {
+    Zone { kind, bounds } = entry.value
+    occupant = Side.all.first_where(side => traffic.arm(side).reserved.meets(bounds))
+    reply.add(" {entry.key}={kind.name},{bounds.low},{bounds.high},{occupant?.name else "-"}")
   }
 
   reply

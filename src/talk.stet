@@ -65,7 +65,7 @@ fn Control.resume(edit self) {
 
 fn is_refused_in_a_halt(request: protocol.Request) -> Bool {
   match request {
-    :command(:cancel) | :control(..) | :status(_) | :parts | :resume | :quit => false
+    :command(:cancel) | :control(..) | :status(_) | :parts | :zones | :resume | :quit => false
     :command(_) | :wait(_) => true
   }
 }
@@ -152,6 +152,7 @@ fn answer(
     }
     :status(side) => status(side)
     :parts => with_cell(cell => replies.part_list(cell.parts))
+    :zones => with_cell(cell => replies.zone_list(cell.traffic))
     :command(command) => (control else fail Refusal.no_arm).give(command)
     :wait(limit) => {
       side = control?.side else fail Refusal.no_arm

@@ -6,9 +6,11 @@ import ./area { are_apart }
 import ./arm { Arm, first_clear, waits_only_for }
 import ./kinematics { Pose }
 import ./layout { Point, Side }
+import ./parts { Name }
 import ./plan { Goal, is_possible }
 import ./refusal { Refusal }
 import ./sweep { Move, apart_is_clear, are_clear }
+import ./zones { Zone, Zones, is_respected, was_set }
 
 // The arm on `waiter` is waiting for the other, whose move to `wants` was refused because of that.
 pub data Deadlock { waiter: Side, since: MonotonicTime, wants: Point }
@@ -16,6 +18,7 @@ pub data Deadlock { waiter: Side, since: MonotonicTime, wants: Point }
 pub type Traffic {
   pub readonly left: Arm,
   pub readonly right: Arm,
+  pub readonly zones: Frozen<Zones>,
   pub readonly now: MonotonicTime,
   pub readonly deadlock: Deadlock? = none,
 }
@@ -42,7 +45,7 @@ pub fn Traffic.new(now: MonotonicTime) -> Traffic {
   left = Arm.at_home(:left)
   right = Arm.at_home(:right)
   if left.reserved.overlaps(right.reserved) { panic("the arms' homes overlap") }
-  Traffic { left, right, now }
+  Traffic { left, right, zones: Frozen.of(Zones.new()), now }
 }
 
 pub fn Traffic.arm(self, side: Side) -> read Arm {
@@ -206,4 +209,52 @@ pub fn Traffic.request(edit self, side: Side, goal: Goal) {
 pub fn Traffic.withdraw(edit self, side: Side) {
   if @deadlock_of(side) is not none { @deadlock = none }
   if side is :left { @left.withdraw() } else { @right.withdraw() }
+}
+
+pub spec fn has_waiting_move(traffic: Traffic) -> Bool {
+  traffic.left.activity is :waiting(..) or traffic.right.activity is :waiting(..)
+}
+
+pub spec fn can_add_zone(traffic: Traffic, name: Name, zone: Zone) -> Bool {
+  if traffic.zones.named.get(name) is some(existing) { return existing == zone }
+  traffic.zones.named.size < 32
+    and not has_waiting_move(traffic)
+    and is_respected(zone, traffic.left.reserved, traffic.right.reserved)
+}
+
+// Whether the zone called `name` is now `zone`, and nothing else has changed.
+pub spec fn was_zoned(before: Traffic, after: Traffic, name: Name, zone: Zone?) -> Bool {
+  was_set(before.zones, after.zones, name, zone)
+    and identical(after.left, before.left)
+    and identical(after.right, before.right)
+    and after.now == before.now
+    and after.deadlock == before.deadlock
+}
+
+pub fn Traffic.add_zone(edit self, name: Name, zone: Zone) {
+  claim succeeds == can_add_zone(old self, name, zone)
+  claim if succeeds { was_zoned(old self, self, name, zone) } else { identical(self, old self) }
+
+  if @zones.named.get(name) == zone { return }
+  zones = @zones.with_added(name, zone)
+  @check_no_move_waits()
+  if not zone.allows(@left.reserved, @right.reserved) { fail Refusal.zone_in_use }
+  @zones = Frozen.of(zones)
+}
+
+pub fn Traffic.remove_zone(edit self, name: Name) {
+  claim succeeds == ((old @zones).named.has(name) and not has_waiting_move(old self))
+  claim if succeeds { was_zoned(old self, self, name, none) } else { identical(self, old self) }
+
+  zones = @zones.without(name)
+  @check_no_move_waits()
+  @zones = Frozen.of(zones)
+}
+
+// A waiting move was planned for the zones as they are, so they can't change under it.
+fn Traffic.check_no_move_waits(self) {
+  claim fails == has_waiting_move(self)
+
+  if @left.activity is :waiting(..) { fail Refusal.zones_busy(:left) }
+  if @right.activity is :waiting(..) { fail Refusal.zones_busy(:right) }
 }
