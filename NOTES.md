@@ -25,8 +25,8 @@ None.
 - Arms that would pass within about 12 mm of each other may count as overlapping.
 - An arm can always go back the way that it came, unless the other arm or a zone is now in the way.
 - An arm that only touches a zone's edge is in it.
-- A `near` that comes with a `zone` is a point of that zone, in the middle of the part that the move
-  would sweep. It needn't be the first point that the arm would touch.
+- A `near` that comes with a `zone` is a point of that zone that the move would sweep. It needn't be
+  the first one that the arm would touch.
 - If only one bend reaches a target, and it would enter a keep-out zone, the refusal is `keep_out`.
 - Names are in ASCII order, so the zone `Z` comes before `a`.
 - A move may wait without limit, even if the arm that's in its way has no caller.

@@ -71,7 +71,7 @@ pub fn Area.meets(self, rectangle: Rectangle) -> Bool {
   not @squares_touching(rectangle).is_empty()
 }
 
-// Returns a point of the rectangle, in the middle of where the area meets it.
+// Returns a point of the rectangle where the area meets it.
 pub fn Area.meeting_point(self, rectangle: Rectangle) -> Point? {
   claim (result is not none) == enters(self, rectangle)
 

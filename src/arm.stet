@@ -2,8 +2,9 @@
 import ./area { Area, are_apart, covers }
 import ./kinematics { Pose, Stance, bends }
 import ./layout { Point, Side }
-import ./plan { Goal, is_possible, serves }
+import ./plan { Goal, allowed_options, serves }
 import ./sweep { Move, footprint, has_room_for, is_footprint }
+import ./zones { Zones, keeps_out }
 
 pub type Activity =
   | idle
@@ -80,18 +81,26 @@ pub fn Arm.blocked_near(self, obstacle: Area) -> Point? {
   options[0].swept.overlap_point(obstacle) else panic("an arm is waiting for nothing")
 }
 
+// Whether the arm is in no keep-out zone, and isn't waiting to enter one.
+pub spec fn stays_out(arm: Arm, zones: Zones) -> Bool {
+  keeps_out(arm.reserved, zones)
+    and if arm.activity is :waiting(_, options) {
+      every move in options { keeps_out(move.swept, zones) }
+    }
+}
+
 // Plans a move, which waits until `start_if_clear` starts it.
-pub fn Arm.aim(edit self, goal: Goal) {
+pub fn Arm.aim(edit self, goal: Goal, zones: Zones) {
   require @activity is :idle
   claim @stance == old @stance and @reserved == old @reserved
-  claim succeeds == is_possible(@stance, goal)
+  claim succeeds == (allowed_options(@stance, goal, zones) succeeds)
   claim if succeeds {
-    @activity == :waiting(goal, plan.options(@stance, goal))
+    @activity == :waiting(goal, allowed_options(@stance, goal, zones))
   } else {
     @activity is :idle
   }
 
-  @activity = :waiting(goal, plan.options(@stance, goal))
+  @activity = :waiting(goal, allowed_options(@stance, goal, zones))
 }
 
 pub spec fn first_clear(options: [Move], obstacle: Area) -> Move? {

@@ -6,7 +6,7 @@ import ./samples { point }
 // Returns the left arm, about to go from home to the middle of the table.
 fn aimed_at_middle() -> Arm {
   var arm = Arm.at_home(:left)
-  arm.aim(Goal { target: point(0, 0), route: :joints(none) })
+  arm.aim(Goal { target: point(0, 0), route: :joints(none) }, Zones.new())
   arm
 }
 
@@ -43,7 +43,7 @@ test "the elbow flips only if that avoids a wait" {
   // With its present bend, the arm would swing its elbow out to (-595, 173).
   (obstacle, bend) = each((Area.empty(), Bend.cw), (post_at(-620.0, 160.0), Bend.ccw))
   var arm = Arm.at_home(:left)
-  arm.aim(Goal { target: point(-380, 300), route: :joints(none) })
+  arm.aim(Goal { target: point(-380, 300), route: :joints(none) }, Zones.new())
   arm.start_if_clear(obstacle, Clock.monotonic())
   arm.arrive()
   expect arm.stance.bend == bend

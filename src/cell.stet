@@ -101,8 +101,8 @@ spec fn is_valid(cell: Cell, side: Side, command: Command) -> Bool {
   arm = cell.traffic.arm(side)
   other = cell.traffic.arm(side.other())
   match command {
-    :move(goal) => can_move(arm, other, goal)
-    :home => can_move(arm, other, home_goal(side))
+    :move(goal) => can_move(arm, other, cell.traffic.zones, goal)
+    :home => can_move(arm, other, cell.traffic.zones, home_goal(side))
     :cancel => arm.activity is not :moving(..)
     :pick => arm.activity is :idle and can_pick(cell.parts, side, arm.stance.point)
     :place => arm.activity is :idle
@@ -119,11 +119,12 @@ spec fn is_valid(cell: Cell, side: Side, command: Command) -> Bool {
 spec fn was_obeyed(before: Cell, after: Cell, side: Side, command: Command) -> Bool {
   arm = after.traffic.arm(side)
   other = after.traffic.arm(side.other())
+  zones = after.traffic.zones
   same_parts = identical(after.parts, before.parts)
   same_arms = identical(after.traffic, before.traffic)
   match command {
-    :move(goal) => same_parts and has_set_out(arm, other, goal, after.traffic.now)
-    :home => same_parts and has_set_out(arm, other, home_goal(side), after.traffic.now)
+    :move(goal) => same_parts and has_set_out(arm, other, zones, goal, after.traffic.now)
+    :home => same_parts and has_set_out(arm, other, zones, home_goal(side), after.traffic.now)
     :cancel => same_parts and arm.activity is :idle
     :pick => same_arms
       and arm.activity is :idle

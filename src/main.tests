@@ -563,7 +563,9 @@ const mid = "zone mid shared -240 -480 240 480"
 
 // Sends each line in turn, and expects each to be accepted.
 fn accept(connection: Str, lines: [Str]) {
-  expect run_program(connection, lines).filter(reply => not reply.starts_with("ok arm=")) == []
+  replies = run_program(connection, lines)
+  expect replies.size == lines.size
+  expect replies.filter(reply => not reply.starts_with("ok arm=")) == []
 }
 
 fn refusal_of(connection: Str, line: Str) -> Text { brief(ask(connection, line)) }
@@ -648,6 +650,61 @@ test "a zone's refusal halts a strict caller, who can then only list the zones" 
       "refused halted after=name_taken",
       "ok mid=shared,-240,-480,240,480,-",
     ]
+  })
+}
+
+test "a move takes the bend that keeps out of a zone, or is refused" with scenarios {
+  with_both_arms(() => {
+    post = "zone post keep_out -560 170 -510 220"
+    expect refusal_of("left", post) == "refused zone_in_use"  // At home, the elbow is there.
+    accept("left", ["move 0 0", "wait", post])
+    for line in ["line -300 300", "move -300 300 cw", "home"] {
+      expect ask("left", line).starts_with("refused keep_out zone=post near=")
+    }
+
+    expect fields(ask("left", "move -300 300"), "state bend") == "state=moving bend=ccw"
+  })
+}
+
+test "a keep-out zone can't be put across a move, and blocks one until it's removed"
+    with scenarios {
+  with_both_arms(() => {
+    clamp = "zone clamp keep_out -200 270 -160 310"
+    expect run_briefly("left", ["move -100 -200", clamp])[1] == "refused zone_in_use"
+    accept("left", ["wait", clamp])
+    expect ask("left", "home")
+      == "refused keep_out zone=clamp near=-200,293 -- the arm would enter that zone"
+    accept("left", ["add clamp -180 290", "unzone clamp"])
+    expect fields(ask("left", "home"), "state") == "state=moving"
+    expect ask("guest", "parts") == "ok clamp=-180,290"
+  })
+}
+
+test "keep_out comes after busy and reach, and names the first zone of the first bend"
+    with scenarios {
+  with_both_arms(() => {
+    // On the way to -300,300, the elbow passes `c` and `b` if it's bent cw, and `a` if it's ccw.
+    accept("left", ["move 0 0", "wait", "zone c keep_out -420 280 -410 290"])
+    accept("left", ["zone b keep_out -560 170 -510 220", "zone a keep_out 80 240 90 250"])
+    expect ask("left", "move -300 300 ccw").starts_with("refused keep_out zone=a ")
+    expect ask("left", "move -300 300").starts_with("refused keep_out zone=b ")
+
+    // Only ccw reaches.
+    expect ask("left", "move -700 100").starts_with("refused keep_out zone=a ")
+    expect ask("left", "line 300 400").starts_with("refused too_far ")
+    expect run_briefly("left", ["line 0 -50", "home"])[1] == "refused busy"
+  })
+}
+
+test "a move waits for the other arm, though a bend through a keep-out zone is clear"
+    with scenarios {
+  with_both_arms(() => {
+    accept("right", ["move 100 330 ccw", "wait"])
+    accept("left", ["move 0 0", "wait", "zone post keep_out -560 170 -510 220"])
+    expect fields(ask("left", "move -300 300"), "state bend cause")
+      == "state=waiting bend=ccw cause=arm"
+    accept("left", ["cancel", "unzone post"])
+    expect fields(ask("left", "move -300 300"), "state bend") == "state=moving bend=cw"
   })
 }
 

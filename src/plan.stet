@@ -2,7 +2,9 @@
 import ./kinematics { Bend, Stance, can_reach, home_bend }
 import ./layout { Point, Side }
 import ./path { Path, can_follow_line }
+import ./refusal { Refusal }
 import ./sweep { Move }
+import ./zones { Zones, keeps_out }
 
 pub type Route =
   | joints(Bend?)  // With none, the cell chooses the bend.
@@ -58,6 +60,30 @@ pub fn options(from: Stance, goal: Goal) -> List<Move> {
       [best, other]
     }
   }
+}
+
+// Returns the options that enter no keep-out zone, best first.
+pub fn allowed_options(from: Stance, goal: Goal, zones: Zones) -> List<Move> {
+  claim succeeds
+    == (options(from, goal) returns all and any move in all { keeps_out(move.swept, zones) })
+  claim if succeeds {
+    options(from, goal) returns all and result == all.filter(move => keeps_out(move.swept, zones))
+  }
+
+  claim if succeeds {
+    result.size > 0 and every move in result {
+      serves(move.path, from, goal) and keeps_out(move.swept, zones)
+    }
+  }
+
+  moves = options(from, goal)
+  allowed = moves.filter(move => zones.keep_out_met(move.swept) is none)
+  if allowed.is_empty() {
+    met = zones.keep_out_met(moves[0].swept) else panic("a move was left out for nothing")
+    fail Refusal.keep_out(met.zone, met.near)
+  }
+
+  allowed
 }
 
 fn joint_move(from: Stance, target: Point, bend: Bend) -> Move {

@@ -14,6 +14,7 @@ pub type Refusal =
   | shoulder_limit(Point)
   | elbow_flip(Point)
   | busy  // The arm is moving, or waiting to.
+  | keep_out(zone: Text, near: Point)
   // The other arm is in the way at `near`, and is itself waiting to go to `wanted`.
   | deadlock(other: Side, near: Point, wanted: Point)
   // The same, as the caller that's waiting hears it. The other arm was refused a move to `wanted`.

@@ -29,6 +29,7 @@ pub fn refused(refusal: Refusal) -> Text {
     :shoulder_limit(point) => "shoulder_limit near={point} -- the shoulder can't turn that far"
     :elbow_flip(point) => "elbow_flip near={point} -- the elbow would have to flip, so use move"
     :busy => "busy -- the arm hasn't finished its move"
+    :keep_out(zone, near) => "keep_out zone={zone} near={near} -- the arm would enter that zone"
     :deadlock(other, near, wanted) => "deadlock blocked_by={other.name} near={near} -- the"
       + " {other.name} arm is in the way, and is itself waiting for this arm so that it can go to"
       + " {wanted}, so move out of its way first"

@@ -3,11 +3,11 @@
 // No timer runs. `advance` replays the arrivals up to a given time, and starts a waiting move at
 // the very moment that its way cleared, so the outcome doesn't depend on when it's called.
 import ./area { are_apart }
-import ./arm { Arm, first_clear, waits_only_for }
+import ./arm { Arm, first_clear, stays_out, waits_only_for }
 import ./kinematics { Pose }
 import ./layout { Point, Side }
 import ./parts { Name }
-import ./plan { Goal, is_possible }
+import ./plan { Goal, allowed_options }
 import ./refusal { Refusal }
 import ./sweep { Move, apart_is_clear, are_clear }
 import ./zones { Zone, Zones, is_respected, was_set }
@@ -24,6 +24,7 @@ pub type Traffic {
 }
   claim @left.stance.side == :left and @right.stance.side == :right
   claim are_apart(@left.reserved, @right.reserved)
+  claim stays_out(@left, @zones) and stays_out(@right, @zones)
   claim waits_only_for(@left, @right.reserved) and waits_only_for(@right, @left.reserved)
   claim not (@left.activity is :waiting(..) and @right.activity is :waiting(..))
   claim is_on_time(@left, @now) and is_on_time(@right, @now)
@@ -143,30 +144,38 @@ fn arrive_if_due(edit arm: Arm, edit other: Arm, now: MonotonicTime) {
   other.start_if_clear(arm.reserved, arrival)
 }
 
-// A move is refused only if its arm is busy, it's out of reach, or both arms would be left waiting.
-pub spec fn can_move(arm: Arm, other: Arm, goal: Goal) -> Bool {
+// A move is refused only if its arm is busy, it's out of reach, it has to enter a keep-out zone, or
+// both arms would be left waiting.
+pub spec fn can_move(arm: Arm, other: Arm, zones: Zones, goal: Goal) -> Bool {
   arm.activity is :idle
-    and is_possible(arm.stance, goal)
-    and if other.activity is :waiting(..) {
-      plan.options(arm.stance, goal) returns options
-        and first_clear(options, other.reserved) is not none
-    }
+    and allowed_options(arm.stance, goal, zones) returns options
+    and if other.activity is :waiting(..) { first_clear(options, other.reserved) is not none }
 }
 
 // Whether the arm has just set off on the best move that's clear, or waits because none is.
-pub spec fn has_set_out(arm: Arm, other: Arm, goal: Goal, now: MonotonicTime) -> Bool {
-  plan.options(arm.stance, goal) returns options and match first_clear(options, other.reserved) {
-    some(move) => arm.activity == :moving(goal, move, now)
-    none => arm.activity == :waiting(goal, options)
-  }
+pub spec fn has_set_out(
+  arm: Arm,
+  other: Arm,
+  zones: Zones,
+  goal: Goal,
+  now: MonotonicTime,
+) -> Bool {
+  allowed_options(arm.stance, goal, zones) returns options
+    and match first_clear(options, other.reserved) {
+      some(move) => arm.activity == :moving(goal, move, now)
+      none => arm.activity == :waiting(goal, options)
+    }
 }
 
 // The deadlock after the arm on `side` has asked for a move. One begins with a move that's refused
 // only because both arms would be left waiting, and lasts until the refused arm starts a move.
 pub spec fn deadlock_after(before: Traffic, side: Side, goal: Goal) -> Deadlock? {
   arm = before.arm(side)
-  if can_move(arm, before.arm(side.other()), goal) { return none }
-  if arm.activity is not :idle or not is_possible(arm.stance, goal) { return before.deadlock }
+  if can_move(arm, before.arm(side.other()), before.zones, goal) { return none }
+  if arm.activity is not :idle or allowed_options(arm.stance, goal, before.zones) fails {
+    return before.deadlock
+  }
+
   since = if before.deadlock is some(earlier) { earlier.since } else { before.now }
   Deadlock { waiter: side.other(), since, wants: goal.target }
 }
@@ -177,9 +186,12 @@ pub fn Traffic.request(edit self, side: Side, goal: Goal) {
   claim identical(@arm(side.other()), (old self).arm(side.other()))
   claim @arm(side).stance == (old self).arm(side).stance
   claim if succeeds { @arm(side).goal() == goal }
-  claim @now == old @now
-  claim succeeds == can_move((old self).arm(side), (old self).arm(side.other()), goal)
-  claim if succeeds { has_set_out(@arm(side), @arm(side.other()), goal, @now) }
+  claim @now == old @now and identical(@zones, old @zones)
+  claim succeeds == can_move((old self).arm(side), (old self).arm(side.other()), @zones, goal)
+  claim if succeeds {
+    has_set_out(@arm(side), @arm(side.other()), @zones, goal, @now)
+  }
+
   claim @deadlock == deadlock_after(old self, side, goal)
 
   // Only a move that starts ends a deadlock, so a caller can't hide one by trying again.
@@ -190,7 +202,7 @@ pub fn Traffic.request(edit self, side: Side, goal: Goal) {
   other = @arm(side.other())
   var arm = copy @arm(side)
   if arm.activity is not :idle { fail Refusal.busy }
-  arm.aim(goal)
+  arm.aim(goal, @zones)
   arm.start_if_clear(other.reserved, @now)
   if arm.blocked_near(other.reserved) is some(near) and other.activity is :waiting(wanted, _) {
     @deadlock = Deadlock {

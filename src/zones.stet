@@ -1,6 +1,6 @@
 // The rectangles that the arms take turns in, or keep out of.
 import ./area { Area, enters }
-import ./layout { Rectangle }
+import ./layout { Point, Rectangle }
 import ./parts { Name }
 import ./refusal { Refusal, max_zones }
 
@@ -54,4 +54,35 @@ pub fn Zones.without(self, name: Name) -> Zones {
   var named = copy @named
   if named.swap_remove(name) is none { fail Refusal.no_zone }
   Zones { named }
+}
+
+// Where a move's sweep meets a zone.
+pub data Meeting { zone: Name, near: Point }
+
+// Of the zones that `swept` meets and that are in its way, this returns the first by name.
+fn Zones.first_met(self, swept: Area, is_in_way: pure fn(Zone) -> Bool) -> Meeting? {
+  claim (result is none)
+    == every _, zone in @named { not (is_in_way(zone) and enters(swept, zone.bounds)) }
+
+  var first: Meeting? = none
+  for name, zone in @named {
+    if first is some(earlier) and earlier.zone < name { continue }
+    if is_in_way(zone) and swept.meeting_point(zone.bounds) is some(near) {
+      first = Meeting { zone: name, near }
+    }
+  }
+
+  first
+}
+
+pub spec fn keeps_out(area: Area, zones: Zones) -> Bool {
+  every _, zone in zones.named {
+    if zone.kind is :keep_out { not enters(area, zone.bounds) }
+  }
+}
+
+pub fn Zones.keep_out_met(self, swept: Area) -> Meeting? {
+  claim (result is none) == keeps_out(swept, self)
+
+  @first_met(swept, zone => zone.kind is :keep_out)
 }
