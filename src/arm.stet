@@ -1,10 +1,11 @@
 // One arm over time. It stands, waits for room to move, or follows a path.
 import ./area { Area, are_apart, covers }
 import ./kinematics { Pose, Stance, bends }
-import ./layout { Point, Side }
+import ./layout { Side }
 import ./plan { Goal, allowed_options, serves }
+import ./refusal { Blockage }
 import ./sweep { Move, footprint, has_room_for, is_footprint }
-import ./zones { Zones, keeps_out }
+import ./zones { Zones, is_clear, keeps_out, share_no_zone }
 
 pub type Activity =
   | idle
@@ -66,19 +67,20 @@ pub fn Arm.arrival(self) -> MonotonicTime? {
   if @activity is :moving(_, move, since) { since + move.path.duration() } else { none }
 }
 
-// An arm waits only while each of its options would run into `obstacle`.
-pub spec fn waits_only_for(arm: Arm, obstacle: Area) -> Bool {
+// An arm waits only while each of its options would run into `obstacle`, or a shared zone that
+// it's in.
+pub spec fn waits_only_for(arm: Arm, obstacle: Area, zones: Zones) -> Bool {
   if arm.activity is :waiting(_, options) {
-    every move in options { not are_apart(move.swept, obstacle) }
+    every move in options { not is_clear(move.swept, obstacle, zones) }
   }
 }
 
-// If the arm is waiting, this returns where its best option would run into `obstacle`.
-pub fn Arm.blocked_near(self, obstacle: Area) -> Point? {
+// If the arm is waiting, this returns what blocks its best option.
+pub fn Arm.blockage(self, obstacle: Area, zones: Zones) -> Blockage? {
   claim (result is not none) == (@activity is :waiting(..))
 
   :waiting(_, options) = @activity else return none
-  options[0].swept.overlap_point(obstacle) else panic("an arm is waiting for nothing")
+  zones.blockage(options[0].swept, obstacle) else panic("an arm is waiting for nothing")
 }
 
 // Whether the arm is in no keep-out zone, and isn't waiting to enter one.
@@ -103,24 +105,29 @@ pub fn Arm.aim(edit self, goal: Goal, zones: Zones) {
   @activity = :waiting(goal, allowed_options(@stance, goal, zones))
 }
 
-pub spec fn first_clear(options: [Move], obstacle: Area) -> Move? {
-  options.first_where(move => are_apart(move.swept, obstacle))
+pub spec fn first_clear(options: [Move], obstacle: Area, zones: Zones) -> Move? {
+  options.first_where(move => is_clear(move.swept, obstacle, zones))
 }
 
 // If the arm is waiting, this starts the best of its options that's clear of `obstacle`.
-pub fn Arm.start_if_clear(edit self, obstacle: Area, now: MonotonicTime) {
-  claim waits_only_for(self, obstacle)
+pub fn Arm.start_if_clear(edit self, obstacle: Area, zones: Zones, now: MonotonicTime) {
+  claim waits_only_for(self, obstacle, zones)
   claim covers(@reserved, old @reserved)
   claim if are_apart(old @reserved, obstacle) { are_apart(@reserved, obstacle) }
+  claim if share_no_zone(old @reserved, obstacle, zones) {
+    share_no_zone(@reserved, obstacle, zones)
+  }
+
+  claim if stays_out(old self, zones) { stays_out(self, zones) }
   claim if old @activity is :waiting(goal, options)
-      and first_clear(options, obstacle) is some(move) {
+      and first_clear(options, obstacle, zones) is some(move) {
     @activity == :moving(goal, move, now) and @stance == old @stance
   } else {
     identical(self, old self)
   }
 
   :waiting(goal, options) = @activity else return
-  move = options.first_where(option => not option.swept.overlaps(obstacle)) else return
+  move = options.first_where(option => zones.blockage(option.swept, obstacle) is none) else return
   @reserved.edit_value(reserved => reserved.add(move.swept))
   @activity = :moving(goal, copy move, now)
 }

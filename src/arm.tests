@@ -22,7 +22,7 @@ test "an arm reserves its path from when it starts until it arrives" {
   var arm = aimed_at_middle()
   expect not arm.reserved.has(on_the_way) and arm.arrival() is none
 
-  arm.start_if_clear(Area.empty(), start)
+  arm.start_if_clear(Area.empty(), Zones.new(), start)
   expect arm.reserved.has(on_the_way) and arm.arrival() == start + 1s
   expect arm.pose(start + 500ms).shoulder == arm.stance.pose.shoulder - 45_000
 
@@ -33,7 +33,7 @@ test "an arm reserves its path from when it starts until it arrives" {
 
 test "an arm waits while every option is blocked, and may withdraw" {
   var arm = aimed_at_middle()
-  arm.start_if_clear(post_at(0.0, 0.0), Clock.monotonic())
+  arm.start_if_clear(post_at(0.0, 0.0), Zones.new(), Clock.monotonic())
   expect arm.activity is :waiting(..)
   arm.withdraw()
   expect arm == Arm.at_home(:left)
@@ -44,7 +44,7 @@ test "the elbow flips only if that avoids a wait" {
   (obstacle, bend) = each((Area.empty(), Bend.cw), (post_at(-620.0, 160.0), Bend.ccw))
   var arm = Arm.at_home(:left)
   arm.aim(Goal { target: point(-380, 300), route: :joints(none) }, Zones.new())
-  arm.start_if_clear(obstacle, Clock.monotonic())
+  arm.start_if_clear(obstacle, Zones.new(), Clock.monotonic())
   arm.arrive()
   expect arm.stance.bend == bend
 }

@@ -44,7 +44,8 @@ pub fn Cell.new(now: MonotonicTime) -> Cell {
 pub fn Cell.advance(edit self, now: MonotonicTime) {
   claim @traffic.now == now
   claim every side: Side {
-    keeps_time((old @traffic).arm(side), (old @traffic).arm(side.other()), @traffic.arm(side), now)
+    before = old @traffic
+    keeps_time(before.arm(side), before.arm(side.other()), before.zones, @traffic.arm(side), now)
   }
 
   @traffic.advance(now)

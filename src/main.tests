@@ -708,6 +708,146 @@ test "a move waits for the other arm, though a bend through a keep-out zone is c
   })
 }
 
+test "the arms take turns in a shared zone" with scenarios {
+  with_both_arms(() => {
+    for side in ["left", "right"] { accept(side, [mid]) }
+    expect ask("guest", "zones") == "ok mid=shared,-240,-480,240,480,-"
+    accept("left", ["move 0 200", "wait"])
+    expect ask("guest", "zones").ends_with(",left")
+    expect fields(run_program("right", ["move 300 -300", "wait"])[0], "state") == "state=moving"
+    expect fields(ask("right", "move 0 -200"), "state blocked_by cause zone")
+      == "state=waiting blocked_by=left cause=zone zone=mid"
+
+    accept("left", ["move 0 250", "wait"])
+    expect ask("guest", "status right")
+      .ends_with("cause=zone -- the left arm is standing in that zone")
+
+    replies =
+      run_program("left", ["move -300 300", "status right", "wait", "status right", "move 0 200"])
+    expect replies[1].ends_with(
+      "cause=zone -- the left arm has reserved that zone for its move to -300,300"
+    )
+    expect fields(replies[3], "state at") == "state=moving at=300,-300"
+    expect fields(replies[4], "state cause") == "state=waiting cause=zone"
+    accept("right", ["wait", "home", "wait"])
+    expect fields(run_program("left", ["wait"])[0], "state at") == "state=idle at=0,200"
+  })
+}
+
+test "a move waits to swing through a shared zone, which can't change meanwhile" with scenarios {
+  with_both_arms(() => {
+    accept("left", [mid, "move 0 200", "wait"])
+    expect fields(ask("right", "move 300 300"), "state cause") == "state=waiting cause=zone"
+    expect ask("left", "quit") == "ok"
+    expect ask("right", "status right").ends_with("in that zone, and has no caller to move it")
+    expect run_briefly("right", ["unzone mid", "zone b shared 0 0 10 10"])
+      == ["refused busy", "refused busy"]
+
+    accept("right", [mid, "cancel", "unzone mid"])
+    expect ask("right", "zones") == "ok"
+    expect fields(ask("right", "move 0 -200"), "state") == "state=moving"
+  })
+}
+
+test "the other bend is tried if a shared zone blocks the preferred one" with scenarios {
+  with_both_arms(() => {
+    // The right arm's gripper is in the zone, and so would the left one's elbow be, if bent ccw.
+    accept("left", [
+      "move -100 -100 ccw",
+      "wait",
+      "move -100 100",
+      "wait",
+      "zone low shared -400 -400 400 -280",
+    ])
+    expect fields(ask("left", "move -100 -100 ccw"), "state zone") == "state=waiting zone=low"
+    accept("left", ["cancel"])
+    expect fields(ask("left", "move -100 -100"), "state bend") == "state=moving bend=cw"
+  })
+}
+
+// Each arm stands in a shared zone of its own.
+fn with_a_zone_each(right_control: Str, scenario: fn()) {
+  with_server(() => {
+    accept("left", ["control left", "zone b shared -100 -350 100 -150"])
+    accept("left", ["zone a shared -100 150 100 350", "move 0 200", "wait"])
+    accept("right", [right_control, "move 0 -200", "wait"])
+    expect ask("guest", "zones")
+      == "ok a=shared,-100,150,100,350,left b=shared,-100,-350,100,-150,right"
+    expect refusal_of("left", mid) == "refused zone_in_use"
+    scenario()
+  })
+}
+
+test "arms that want each other's shared zones are told of the deadlock" with scenarios {
+  with_a_zone_each("control right", () => {
+    expect fields(ask("left", "line -100 -150"), "state cause zone")
+      == "state=waiting cause=zone zone=b"
+    expect refusal_of("right", "line 100 150")
+      == "refused deadlock blocked_by=left zone=a near=73,163"
+    expect fields(ask("guest", "status left"), "cause wants zone")
+      == "cause=deadlock wants=100,150 zone=b"
+    expect brief(reply_after(2s, "left", "wait"))
+      == "refused deadlock blocked_by=right zone=b near=-100,-158 wants=100,150"
+
+    expect fields(ask("right", "home"), "state") == "state=moving"
+    expect fields(run_program("left", ["wait"])[0], "state at") == "state=idle at=-100,-150"
+  })
+}
+
+test "a keep-out zone halts a strict caller, and begins no deadlock" with scenarios {
+  with_a_zone_each("control right strict", () => {
+    fixture = "zone k keep_out 90 120 130 160"
+    accept("right", [fixture])
+    expect fields(ask("left", "line -100 -150"), "state cause zone")
+      == "state=waiting cause=zone zone=b"
+    expect ask("right", "line 100 150").starts_with("refused keep_out zone=k ")
+    expect fields(ask("guest", "status left"), "cause") == "cause=zone"
+    for line in ["unzone k", fixture] {
+      expect refusal_of("right", line) == "refused halted after=keep_out"
+    }
+
+    expect ask("right", "zones").ends_with(" k=keep_out,90,120,130,160,-")
+  })
+}
+
+test "of the shared zones that block a move, the first by name is given" with scenarios {
+  with_both_arms(() => {
+    // Zone `a` is on the right arm's way too, but the left arm isn't in it.
+    accept("left", [mid, "zone b shared -20 -20 20 20", "zone c shared -9 -9 9 9"])
+    accept("left", ["zone a shared 100 -250 110 -240", "move 0 0"])
+    expect fields(ask("right", "move 0 0"), "cause zone near") == "cause=zone zone=b near=20,-3"
+  })
+}
+
+// Returns the replies to two strict programs that work on one piece in the middle.
+fn work_on_one_piece(setup: [Str]) -> List<List<Text>> {
+  programs = [("left", "-60 100", "60 -100"), ("right", "60 -100", "-60 100")]
+  tasks.map(programs, ((side, first, second)) => {
+    moves = ["move {first}", "wait", "move {second}", "wait", "home", "wait"]
+    lines = ["control {side} strict"] + setup.map(line => "{line}") + moves
+    run_briefly(side, lines.map(line => line[..]))
+  })
+}
+
+test "strict programs that share the middle both finish" with scenarios {
+  with_server(() => {
+    for replies in simulate(only: [], () => work_on_one_piece([mid])) {
+      expect replies.size == 8 and replies.all(reply => reply.starts_with("ok arm="))
+    }
+
+    expect state_of("left") == "state=idle at=-350,350"
+    expect state_of("right") == "state=idle at=350,-350"
+  })
+}
+
+test "without the zone, those programs both halt" with scenarios {
+  with_server(() => {
+    for replies in work_on_one_piece([]) {
+      expect replies.last() == "refused halted after=deadlock"
+    }
+  })
+}
+
 // A plain model of the cell, in the protocol's own words. Its arms go only to their homes and to
 // the middle, so it needs no geometry, and it's only compared once they've come to rest.
 type Model {

@@ -3,6 +3,9 @@ import ./layout { Point, Side }
 
 pub const max_zones = 32
 
+// Where a move would run into the other arm, or into a shared `zone` that the other arm is in.
+pub data Blockage { near: Point, zone: Text? }
+
 pub type Refusal =
   | arm_taken(Side)
   | has_arm(Side)        // The caller already commands this arm.
@@ -15,10 +18,10 @@ pub type Refusal =
   | elbow_flip(Point)
   | busy  // The arm is moving, or waiting to.
   | keep_out(zone: Text, near: Point)
-  // The other arm is in the way at `near`, and is itself waiting to go to `wanted`.
-  | deadlock(other: Side, near: Point, wanted: Point)
+  // The other arm is in the way, and is itself waiting to go to `wanted`.
+  | deadlock(other: Side, blockage: Blockage, wanted: Point)
   // The same, as the caller that's waiting hears it. The other arm was refused a move to `wanted`.
-  | wait_deadlocked(other: Side, near: Point, wanted: Point)
+  | wait_deadlocked(other: Side, blockage: Blockage, wanted: Point)
   | nothing_to_pick
   | no_part
   | name_taken

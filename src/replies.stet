@@ -5,7 +5,7 @@ import ./kinematics { Angle }
 import ./layout { Point, Side }
 import ./parts { Parts }
 import ./protocol { BadLine }
-import ./refusal { Refusal, max_zones }
+import ./refusal { Blockage, Refusal, max_zones }
 import ./sweep { Move }
 import ./traffic { Traffic }
 import ./zones { Zone }
@@ -30,10 +30,10 @@ pub fn refused(refusal: Refusal) -> Text {
     :elbow_flip(point) => "elbow_flip near={point} -- the elbow would have to flip, so use move"
     :busy => "busy -- the arm hasn't finished its move"
     :keep_out(zone, near) => "keep_out zone={zone} near={near} -- the arm would enter that zone"
-    :deadlock(other, near, wanted) => "deadlock blocked_by={other.name} near={near} -- the"
+    :deadlock(other, blockage, wanted) => "deadlock {blocked_by(other, blockage)} -- the"
       + " {other.name} arm is in the way, and is itself waiting for this arm so that it can go to"
       + " {wanted}, so move out of its way first"
-    :wait_deadlocked(other, near, wanted) => "deadlock blocked_by={other.name} near={near}"
+    :wait_deadlocked(other, blockage, wanted) => "deadlock {blocked_by(other, blockage)}"
       + " wants={wanted} -- {explain_deadlock(other, wanted)}, so cancel and back off"
     :nothing_to_pick => "nothing_to_pick -- no part is under the gripper"
     :no_part => "no_part -- there's no such part"
@@ -49,6 +49,11 @@ pub fn refused(refusal: Refusal) -> Text {
     :zones_busy(side) => "busy -- the zones can't change while the {side.name} arm is waiting"
     :zone_in_use => "zone_in_use -- a keep-out zone can't have an arm in it, or a shared zone both"
   }
+}
+
+fn blocked_by(other: Side, blockage: Blockage) -> Text {
+  zone = if blockage.zone is some(name) { " zone={name}" } else { "" }
+  "blocked_by={other.name}{zone} near={blockage.near}"
 }
 
 fn explain_deadlock(other: Side, wanted: Point) -> Text {
@@ -83,17 +88,20 @@ fn describe(move: Move) -> Text {
 fn explain_wait(cell: Cell, side: Side) -> Text {
   other = cell.traffic.arm(side.other())
   name = side.other().name
-  near = cell.traffic.blocked_near(side)
+  blockage = cell.traffic.blockage(side)
+  is_zone = blockage.zone is not none
   why = if other.activity is :moving(goal, _, _) {
-    "cause=path -- the {name} arm has reserved that space for its move to {goal.target}"
+    (cause, what) = if is_zone { ("zone", "zone") } else { ("path", "space") }
+    "cause={cause} -- the {name} arm has reserved that {what} for its move to {goal.target}"
   } else if cell.traffic.deadlock_of(side) is some(deadlock) {
     "cause=deadlock wants={deadlock.wants} -- {explain_deadlock(side.other(), deadlock.wants)}"
   } else {
+    (cause, place) = if is_zone { ("zone", "that zone") } else { ("arm", "the way") }
     unattended = if cell.has_caller(side.other()) { "" } else { ", and has no caller to move it" }
-    "cause=arm -- the {name} arm is standing in the way{unattended}"
+    "cause={cause} -- the {name} arm is standing in {place}{unattended}"
   }
 
-  "blocked_by={name} near={near} {why}"
+  "{blocked_by(side.other(), blockage)} {why}"
 }
 
 pub fn part_list(parts: Parts) -> Text {

@@ -8,9 +8,9 @@ import ./kinematics { Pose }
 import ./layout { Point, Side }
 import ./parts { Name }
 import ./plan { Goal, allowed_options }
-import ./refusal { Refusal }
+import ./refusal { Blockage, Refusal }
 import ./sweep { Move, apart_is_clear, are_clear }
-import ./zones { Zone, Zones, is_respected, was_set }
+import ./zones { Zone, Zones, is_respected, share_no_zone, was_set }
 
 // The arm on `waiter` is waiting for the other, whose move to `wants` was refused because of that.
 pub data Deadlock { waiter: Side, since: MonotonicTime, wants: Point }
@@ -24,8 +24,10 @@ pub type Traffic {
 }
   claim @left.stance.side == :left and @right.stance.side == :right
   claim are_apart(@left.reserved, @right.reserved)
+  claim share_no_zone(@left.reserved, @right.reserved, @zones)
   claim stays_out(@left, @zones) and stays_out(@right, @zones)
-  claim waits_only_for(@left, @right.reserved) and waits_only_for(@right, @left.reserved)
+  claim waits_only_for(@left, @right.reserved, @zones)
+  claim waits_only_for(@right, @left.reserved, @zones)
   claim not (@left.activity is :waiting(..) and @right.activity is :waiting(..))
   claim is_on_time(@left, @now) and is_on_time(@right, @now)
 
@@ -58,8 +60,8 @@ pub fn Traffic.arm(self, side: Side) -> read Arm {
 pub fn Traffic.pose(self, side: Side) -> Pose { @arm(side).pose(@now) }
 
 // The arm on `side` has to be waiting.
-pub fn Traffic.blocked_near(self, side: Side) -> Point {
-  @arm(side).blocked_near(@arm(side.other()).reserved) else panic("the arm isn't waiting")
+pub fn Traffic.blockage(self, side: Side) -> Blockage {
+  @arm(side).blockage(@arm(side.other()).reserved, @zones) else panic("the arm isn't waiting")
 }
 
 // Returns the deadlock in which the arm on `side` is the one that's waiting.
@@ -97,12 +99,18 @@ spec fn carries_on(before: Arm, after: Arm) -> Bool {
 
 // Whether an arm that was `before` is `after` at `now`. A move ends no sooner and no later than its
 // path does, and one that's waiting starts at the moment that the other arm arrives clear of it.
-pub spec fn keeps_time(before: Arm, other: Arm, after: Arm, now: MonotonicTime) -> Bool {
+pub spec fn keeps_time(
+  before: Arm,
+  other: Arm,
+  zones: Zones,
+  after: Arm,
+  now: MonotonicTime,
+) -> Bool {
   if before.activity is :moving(_, move, since) { return follows(after, move, since, now) }
   if before.activity is :waiting(_, options)
       and other.activity is :moving(_, blocking, since)
       and since + blocking.path.duration() <= now
-      and first_clear(options, blocking.at_end) is some(move) {
+      and first_clear(options, blocking.at_end, zones) is some(move) {
     return follows(after, move, since + blocking.path.duration(), now)
   }
 
@@ -120,9 +128,9 @@ spec fn follows(arm: Arm, move: Move, since: MonotonicTime, now: MonotonicTime) 
 pub fn Traffic.advance(edit self, now: MonotonicTime) {
   require now >= @now
   claim carries_on(old @left, @left) and carries_on(old @right, @right)
-  claim keeps_time(old @left, old @right, @left, now)
-  claim keeps_time(old @right, old @left, @right, now)
-  claim @deadlock == old @deadlock
+  claim keeps_time(old @left, old @right, @zones, @left, now)
+  claim keeps_time(old @right, old @left, @zones, @right, now)
+  claim @deadlock == old @deadlock and identical(@zones, old @zones)
 
   // No arrival is left overdue, so whoever waits for the next one has some time to sleep.
   claim @now == now
@@ -131,17 +139,17 @@ pub fn Traffic.advance(edit self, now: MonotonicTime) {
   }
 
   // An arrival can start the other arm's move, and that may be over by now too.
-  arrive_if_due(edit @left, edit @right, now)
-  arrive_if_due(edit @right, edit @left, now)
-  arrive_if_due(edit @left, edit @right, now)
+  arrive_if_due(edit @left, edit @right, @zones, now)
+  arrive_if_due(edit @right, edit @left, @zones, now)
+  arrive_if_due(edit @left, edit @right, @zones, now)
   @now = now
 }
 
-fn arrive_if_due(edit arm: Arm, edit other: Arm, now: MonotonicTime) {
+fn arrive_if_due(edit arm: Arm, edit other: Arm, zones: Zones, now: MonotonicTime) {
   arrival = arm.arrival() else return
   if arrival > now { return }
   arm.arrive()
-  other.start_if_clear(arm.reserved, arrival)
+  other.start_if_clear(arm.reserved, zones, arrival)
 }
 
 // A move is refused only if its arm is busy, it's out of reach, it has to enter a keep-out zone, or
@@ -149,7 +157,9 @@ fn arrive_if_due(edit arm: Arm, edit other: Arm, now: MonotonicTime) {
 pub spec fn can_move(arm: Arm, other: Arm, zones: Zones, goal: Goal) -> Bool {
   arm.activity is :idle
     and allowed_options(arm.stance, goal, zones) returns options
-    and if other.activity is :waiting(..) { first_clear(options, other.reserved) is not none }
+    and if other.activity is :waiting(..) {
+      first_clear(options, other.reserved, zones) is not none
+    }
 }
 
 // Whether the arm has just set off on the best move that's clear, or waits because none is.
@@ -161,7 +171,7 @@ pub spec fn has_set_out(
   now: MonotonicTime,
 ) -> Bool {
   allowed_options(arm.stance, goal, zones) returns options
-    and match first_clear(options, other.reserved) {
+    and match first_clear(options, other.reserved, zones) {
       some(move) => arm.activity == :moving(goal, move, now)
       none => arm.activity == :waiting(goal, options)
     }
@@ -203,15 +213,16 @@ pub fn Traffic.request(edit self, side: Side, goal: Goal) {
   var arm = copy @arm(side)
   if arm.activity is not :idle { fail Refusal.busy }
   arm.aim(goal, @zones)
-  arm.start_if_clear(other.reserved, @now)
-  if arm.blocked_near(other.reserved) is some(near) and other.activity is :waiting(wanted, _) {
+  arm.start_if_clear(other.reserved, @zones, @now)
+  if arm.blockage(other.reserved, @zones) is some(blockage)
+      and other.activity is :waiting(wanted, _) {
     @deadlock = Deadlock {
       waiter: side.other(),
       since: @deadlock?.since else @now,
       wants: goal.target,
     }
 
-    fail Refusal.deadlock(side.other(), near, wanted.target)
+    fail Refusal.deadlock(side.other(), blockage, wanted.target)
   }
 
   @deadlock = none

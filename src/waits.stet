@@ -36,7 +36,7 @@ pub fn time_left(traffic: Traffic, side: Side, start: MonotonicTime, limit: Dura
     if entered - start + deadlock_grace < limit {
       grace_left = deadlock_grace - (traffic.now - entered)
       if grace_left > 0s { return grace_left }
-      fail Refusal.wait_deadlocked(side.other(), traffic.blocked_near(side), deadlock.wants)
+      fail Refusal.wait_deadlocked(side.other(), traffic.blockage(side), deadlock.wants)
     }
   }
 

@@ -1,8 +1,8 @@
 // The rectangles that the arms take turns in, or keep out of.
-import ./area { Area, enters }
+import ./area { Area, are_apart, enters }
 import ./layout { Point, Rectangle }
 import ./parts { Name }
-import ./refusal { Refusal, max_zones }
+import ./refusal { Blockage, Refusal, max_zones }
 
 pub type Kind = shared | keep_out
 pub data Zone { kind: Kind, bounds: Rectangle }
@@ -85,4 +85,28 @@ pub fn Zones.keep_out_met(self, swept: Area) -> Meeting? {
   claim (result is none) == keeps_out(swept, self)
 
   @first_met(swept, zone => zone.kind is :keep_out)
+}
+
+pub spec fn share_no_zone(a: Area, b: Area, zones: Zones) -> Bool {
+  every _, zone in zones.named {
+    if zone.kind is :shared { not (enters(a, zone.bounds) and enters(b, zone.bounds)) }
+  }
+}
+
+// Whether an arm may sweep one area while the other arm has reserved `obstacle`.
+pub spec fn is_clear(swept: Area, obstacle: Area, zones: Zones) -> Bool {
+  are_apart(swept, obstacle) and share_no_zone(swept, obstacle, zones)
+}
+
+// Returns what keeps an arm from sweeping an area. A shared zone comes before the other arm itself.
+pub fn Zones.blockage(self, swept: Area, obstacle: Area) -> Blockage? {
+  claim (result is none) == is_clear(swept, obstacle, self)
+  claim (result?.zone is none) == share_no_zone(swept, obstacle, self)
+
+  if @first_met(swept, zone => zone.kind is :shared and obstacle.meets(zone.bounds)) is some(met) {
+    return Blockage { near: met.near, zone: met.zone }
+  }
+
+  if not swept.overlaps(obstacle) { return none }
+  Blockage { near: swept.overlap_point(obstacle) else panic("the areas don't overlap"), zone: none }
 }
