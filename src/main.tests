@@ -849,17 +849,32 @@ test "without the zone, those programs both halt" with scenarios {
 }
 
 // A plain model of the cell, in the protocol's own words. Its arms go only to their homes and to
-// the middle, so it needs no geometry, and it's only compared once they've come to rest.
+// the middle, and each of its zones is around one of those places or out of reach. So it needs no
+// geometry, and it's only compared once the arms have come to rest.
 type Model {
   arms: List<ModelArm>,
   parts: Map<Text, Text> = Map(),
+  zones: Map<Text, ModelZone> = Map(),
   strict_callers: Set<Text> = Set(),
   halts: Map<Text, Text> = Map(),  // why each caller that's halted is
 }
 
 type ModelArm { side: Text, home: Text, at: Text, is_waiting: Bool = false, caller: Text? = none }
 
+type ModelZone { kind: Text, corners: Text }
+
 const middle = "0,0"
+
+// Whether an arm that stands at `place` is in the zone. No move passes through one on its way.
+fn ModelZone.has(self, place: Str) -> Bool {
+  match @corners {
+    "-9,-9,9,9" => place == middle
+    "-359,341,-341,359" => place == "-350,350"
+    "-9999,-9999,9999,9999" => true
+    "2000,0,2001,1" => false
+    else => panic("the model has no such zone")
+  }
+}
 
 fn Model.new() -> Model {
   homes = [("left", "-350,350"), ("right", "350,-350")]
@@ -871,6 +886,10 @@ fn Model.part_at(self, place: Str) -> Text? {
 }
 
 fn Model.arm_of(self, caller: Str) -> Int? { @arms.find_where(arm => arm.caller == caller) }
+
+fn Model.is_fenced_off(self, place: Str) -> Bool {
+  @zones.any((_, zone) => zone.kind == "keep_out" and zone.has(place))
+}
 
 fn Model.hang_up(edit self, caller: Str) {
   @strict_callers.swap_remove(caller)
@@ -884,7 +903,8 @@ fn Model.hang_up(edit self, caller: Str) {
 fn Model.answer(edit self, caller: Str, line: Str) -> Text? {
   words = line.words().list()
   if words is ["move", _] { return @refuse(caller, "usage") }
-  if words[0] is "move" | "line" | "home" | "wait" | "pick" | "place" | "add" | "remove"
+  if words[0] is "move" | "line" | "home" | "wait" | "pick" | "place" | "add" | "remove" | "zone"
+        | "unzone"
       and @halts.get(caller) is some(reason) {
     return "halted after={reason}"
   }
@@ -923,8 +943,26 @@ fn Model.carry_out(edit self, caller: Str, words: [Str]) -> Text? {
       if not place.contains(",") { return "part_held" }
       @parts.swap_remove(name)
     }
+    ["zone", name, kind, ..] => {
+      zone = ModelZone { kind, corners: words[3..].join(",") }
+      if @zones.get(name) is some(existing) {
+        return if existing == zone { none } else { "name_taken" }
+      }
+
+      if @arms.any(each => each.is_waiting) { return "busy" }
+      inside = @arms.count(each => zone.has(each.at))
+      if inside == 2 or (inside == 1 and kind == "keep_out") { return "zone_in_use" }
+      @zones[name] = zone
+    }
+    ["unzone", name] => {
+      if not @zones.has(name) { return "no_zone" }
+      if @arms.any(each => each.is_waiting) { return "busy" }
+      @zones.swap_remove(name)
+    }
     _ if arm.is_waiting => return "busy"
     ["line", "0", "9000"] => return "too_far"
+    ["move", "0", "0", "cw"] if @is_fenced_off(middle) => return "keep_out"
+    ["home"] if @is_fenced_off(arm.home) => return "keep_out"
     ["move", "0", "0", "cw"] => @arms[index].is_waiting = true
     ["home"] => @arms[index].at = arm.home
     ["pick"] => {
@@ -951,13 +989,29 @@ fn Model.carry_out(edit self, caller: Str, words: [Str]) -> Text? {
 }
 
 fn expect_same_cell(model: Model) {
-  replies = run_program("guest", ["status left", "status right", "parts"])
+  replies = run_program("guest", ["status left", "status right", "parts", "zones"])
   for index, arm in model.arms {
     state = if arm.is_waiting { "waiting" } else { "idle" }
     caller = if arm.caller is none { "no" } else { "yes" }
     expect fields(replies[index], "state at holding caller")
       == "state={state} at={arm.at} holding={model.part_at(arm.side) else "-"} caller={caller}"
+
+    // An arm only ever waits to go to the middle, where the other is.
+    in_way =
+      model.zones.filter_map((name, zone) => if zone.has(middle) { "zone={name}" } else { none })
+    if arm.is_waiting and in_way.min() is some(first) {
+      expect fields(replies[index], "cause zone") == "cause=zone {first}"
+    } else {
+      expect not replies[index].contains("zone")
+    }
   }
+
+  zones = model.zones.map((name, zone) => {
+    occupant = model.arms.first_where(arm => zone.has(arm.at))?.side else "-"
+    " {name}={zone.kind},{zone.corners},{occupant}"
+  })
+
+  expect replies[3] == "ok" + zones.sorted().join("")
 
   parts = model.parts.map((name, place) => " {name}={place}").sorted()
   expect replies[2] == "ok" + parts.join("")
@@ -1017,6 +1071,34 @@ const strict_lines: List<Text> = [
 test "after any refusal, a strict caller changes nothing until it resumes" (seed: Int)
     with scenarios {
   compare_with_model(seed, strict_lines + model_lines)
+}
+
+const zone_lines: List<Text> = [
+  "control left",
+  "control right strict",
+  "resume",
+  "resume",
+  "cancel",
+  "hang up",
+  "move 0 0 cw",
+  "move 0 0 cw",
+  "move 0 0 cw",
+  "home",
+  "home",
+  "add a 0 0",
+  "zone a shared -9 -9 9 9",
+  "zone a keep_out -9 -9 9 9",
+  "zone b shared -9 -9 9 9",
+  "zone b keep_out -359 341 -341 359",
+  "zone c shared -9999 -9999 9999 9999",
+  "zone c keep_out 2000 0 2001 1",
+  "unzone a",
+  "unzone b",
+  "unzone c",
+]
+
+test "as zones come and go, the server agrees with the plain model" (seed: Int) with scenarios {
+  compare_with_model(seed, zone_lines)
 }
 
 // What the caller of the arm that's in the way may do. The points are for the right arm.

@@ -1,8 +1,10 @@
 import random
-import vectors { Vec2 }
+import vectors { Vec2, vec2 }
 import ./kinematics { Skeleton }
+import ./layout { Rectangle }
 import ./plan { Route }
-import ./samples { point }
+import ./samples { point, rectangle }
+import ./zones { Kind }
 
 fn at_start() -> Traffic { Traffic.new(Clock.monotonic()) }
 
@@ -171,6 +173,89 @@ test "a move waits for a standing arm only if it would come within 13 mm of it" 
         })
 
         expect gaps.any(each => each < 63.0)
+      }
+    }
+  }
+}
+
+// Returns the distance from the arm's center line to a rectangle. It's under 25 mm if they overlap.
+fn gap_to(arm: Skeleton, bounds: Rectangle) -> F64 {
+  (low, high) = (bounds.low.vector(), bounds.high.vector())
+  if low.x <= arm.elbow.x <= high.x and low.y <= arm.elbow.y <= high.y { return 0.0 }
+
+  // Two edges and their corner have the shape of an arm.
+  min(
+    gap(arm, Skeleton { base: low, elbow: vec2(low.x, high.y), gripper: high }),
+    gap(arm, Skeleton { base: low, elbow: vec2(high.x, low.y), gripper: high }),
+  )
+}
+
+// Returns how close the arm comes to a rectangle, anywhere along a move.
+fn least_gap_to(move: Move, bounds: Rectangle) -> F64 {
+  var least = F64.infinity()
+  for step in 0..=2000 {
+    pose = move.path.pose_at(move.path.duration() * step / 2000)
+    least = min(least, gap_to(pose.skeleton(move.path.from.side), bounds))
+  }
+
+  least
+}
+
+// The same, for where the arm stands or all of the move that it has started.
+fn Traffic.least_gap_to(self, side: Side, bounds: Rectangle) -> F64 {
+  if @arm(side).activity is :moving(_, move, _) { return least_gap_to(move, bounds) }
+  gap_to(@pose(side).skeleton(side), bounds)
+}
+
+// It's near the middle, and may be as thin as a millimeter.
+fn any_zone(edit rng: random.Rng) -> Zone {
+  (x, y) = (rng.below(801) - 500, rng.below(1001) - 600)
+  (width, depth) = (1 + rng.below(21).pow(2), 1 + rng.below(21).pow(2))
+  kind: Kind = if rng.below(3) == 0 { :keep_out } else { :shared }
+  Zone { kind, bounds: rectangle(x, y, x + width, y + depth) }
+}
+
+fn Traffic.rezone(edit self, edit rng: random.Rng) {
+  name = Name.of("zone_{rng.below(5)}") else panic("that's a name")
+  @remove_zone(name) catch _ {}
+  @add_zone(name, any_zone(edit rng)) catch _ {}
+}
+
+test "whatever they're told, no arm enters a keep-out zone or joins the other in a shared one" (
+  seed: Int,
+) {
+  var rng = random.new(seed), traffic = at_start()
+  for _ in 0..20 {
+    traffic.rezone(edit rng)
+    traffic.jostle(edit rng)
+    for _ in 0..rng.below(300) {
+      traffic.pass(5ms)
+      for _, zone in traffic.zones.named {
+        inside =
+          Side.all.count(side => gap_to(traffic.pose(side).skeleton(side), zone.bounds) <= 25.0)
+        expect inside <= if zone.kind is :shared { 1 } else { 0 }
+      }
+    }
+  }
+}
+
+test "an arm counts as in a zone if it overlaps it, and only if it comes within 13 mm" (seed: Int) {
+  var rng = random.new(seed), traffic = at_start()
+  for _ in 0..4 {
+    traffic.jostle(edit rng)
+    traffic.pass(rng.below(2000) * 1ms)
+    for _ in 0..10 {
+      bounds = any_zone(edit rng).bounds
+      for side in Side.all {
+        least = traffic.least_gap_to(side, bounds)
+        near = traffic.arm(side).reserved.meeting_point(bounds) else {
+          expect least > 25.0
+          continue
+        }
+
+        expect least < 38.0
+        expect bounds.low.x <= near.x <= bounds.high.x and bounds.low.y <= near.y <= bounds.high.y
+        expect traffic.least_gap_to(side, rectangle(near.x, near.y, near.x + 1, near.y + 1)) < 38.0
       }
     }
   }
