@@ -5,9 +5,9 @@
 // arm that has stopped beside the other can always leave the way it came.
 part proofs/sweep
 
-import ./area { Area, Bar, are_apart, covers, is_in, is_in_bar, square_count }
+import ./area { Area, Bar, are_apart, covers, is_in, is_in_bar, square_count, touches }
 import ./kinematics { Pose, to_radians }
-import ./layout { Side, forearm_length, link_radius, upper_arm_length }
+import ./layout { Rectangle, Side, forearm_length, link_radius, upper_arm_length }
 import ./path { Leg, Path, has_turned, is_partway, time_for }
 
 // No point of an arm travels further than this, in millimeters, from one drawn pose to the next.
@@ -63,6 +63,19 @@ pub spec fn are_clear(left: Pose, right: Pose) -> Bool {
 spec fn share_no_square(left: Pose, right: Pose) -> Bool {
   every square in 0..square_count {
     not (is_under(square, :left, left) and is_under(square, :right, right))
+  }
+}
+
+pub spec fn is_reachable(square: Int, side: Side) -> Bool {
+  opaque
+  any pose: Pose { is_under(square, side, pose) }
+}
+
+// Whether the rectangle touches every square that both arms can be drawn on.
+pub spec fn covers_common_reach(bounds: Rectangle) -> Bool {
+  opaque
+  every square in 0..square_count {
+    if is_reachable(square, :left) and is_reachable(square, :right) { touches(square, bounds) }
   }
 }
 

@@ -1,7 +1,7 @@
 import random
 import vectors { Vec2, vec2 }
 import ./kinematics { Angle, Stance }
-import ./samples { any_path, point }
+import ./samples { any_path, point, rectangle }
 
 // Returns points on the edge of an arm's body, which reaches 25 mm from its links' center lines.
 fn outline(side: Side, pose: Pose) -> List<Vec2<F64>> {
@@ -93,4 +93,19 @@ test "every pose fits on the grid, and none reaches an arm that's at home" {
   }
 
   expect not reach.overlaps(footprint(other, Stance.home(other).pose))
+}
+
+// The proof that a shared middle rules out deadlocks takes this as given.
+test "the arms can only both be drawn on squares that touch the middle" {
+  // The second is the smallest rectangle around all that both arms' bodies can reach.
+  middle = each(rectangle(-240, -480, 240, 480), rectangle(-225, -457, 225, 457))
+  reach = upper_arm_length + forearm_length + drawn_radius + 0.01
+  for y in -600..600 by 5 {
+    for x in -950..950 by 5 {
+      center = vec2(F64(x) + 2.5, F64(y) + 2.5)
+      if Side.all.all(side => (center - side.base.vector()).length() <= reach) {
+        expect middle.low.x - 5 <= x <= middle.high.x and middle.low.y - 5 <= y <= middle.high.y
+      }
+    }
+  }
 }

@@ -2,15 +2,17 @@
 //
 // No timer runs. `advance` replays the arrivals up to a given time, and starts a waiting move at
 // the very moment that its way cleared, so the outcome doesn't depend on when it's called.
-import ./area { are_apart }
+import ./area { are_apart, enters }
 import ./arm { Arm, first_clear, stays_out, waits_only_for }
 import ./kinematics { Pose }
 import ./layout { Point, Side }
 import ./parts { Name }
 import ./plan { Goal, allowed_options }
 import ./refusal { Blockage, Refusal }
-import ./sweep { Move, apart_is_clear, are_clear }
-import ./zones { Zone, Zones, is_respected, share_no_zone, was_set }
+import ./sweep {
+  Move, apart_is_clear, are_clear, covers_common_reach, is_within_reach, sweep_is_within_reach,
+}
+import ./zones { Zone, Zones, is_clear, is_respected, share_no_zone, was_set }
 
 // The arm on `waiter` is waiting for the other, whose move to `wants` was refused because of that.
 pub data Deadlock { waiter: Side, since: MonotonicTime, wants: Point }
@@ -30,6 +32,7 @@ pub type Traffic {
   claim waits_only_for(@right, @left.reserved, @zones)
   claim not (@left.activity is :waiting(..) and @right.activity is :waiting(..))
   claim is_on_time(@left, @now) and is_on_time(@right, @now)
+  claim if shares_the_middle(@zones) { @deadlock is none }
 
   // Nobody is told of a deadlock that's over.
   claim if @deadlock is some(deadlock) {
@@ -190,6 +193,48 @@ pub spec fn deadlock_after(before: Traffic, side: Side, goal: Goal) -> Deadlock?
   Deadlock { waiter: side.other(), since, wants: goal.target }
 }
 
+// Whether there's just one shared zone, and it covers all that both arms can reach.
+spec fn shares_the_middle(zones: Zones) -> Bool {
+  opaque
+  any _, middle in zones.named {
+    middle.kind is :shared and covers_common_reach(middle.bounds) and every _, zone in zones.named {
+      if zone.kind is :shared { zone.bounds == middle.bounds }
+    }
+  }
+}
+
+// With such a zone, an arm can only be blocked while the other is in it. So the arm that's waiting
+// is outside, where it's in nobody's way.
+proof fn waiter_blocks_nothing(traffic: Traffic, side: Side) {
+  spec arm = traffic.arm(side)
+  spec other = traffic.arm(side.other())
+  claim if shares_the_middle(traffic.zones)
+      and arm.activity is :idle
+      and other.activity is :waiting(..) {
+    every move: Move {
+      if move.path.from.side == side { is_clear(move.swept, other.reserved, traffic.zones) }
+    }
+  }
+
+  if shares_the_middle(traffic.zones)
+      and arm.activity is :idle
+      and other.activity is :waiting(_, wanted) {
+    sweep_is_within_reach(wanted[0])
+    prove is_within_reach(arm.reserved, side) and is_within_reach(other.reserved, side.other())
+    prove every _, zone in traffic.zones.named {
+      if zone.kind is :shared { enters(arm.reserved, zone.bounds) }
+    }
+
+    prove every _, zone in traffic.zones.named {
+      if zone.kind is :shared { not enters(other.reserved, zone.bounds) }
+    }
+
+    prove every move: Move { is_within_reach(move.swept, move.path.from.side) } by {
+      sweep_is_within_reach(move)
+    }
+  }
+}
+
 // Starts a move, or leaves it waiting for the other arm, or refuses it.
 pub fn Traffic.request(edit self, side: Side, goal: Goal) {
   claim if fails { identical(@arm(side), (old self).arm(side)) }
@@ -209,6 +254,7 @@ pub fn Traffic.request(edit self, side: Side, goal: Goal) {
     @deadlock is some(deadlock) and deadlock.since == earlier.since
   }
 
+  proof waiter_blocks_nothing(self, side)
   other = @arm(side.other())
   var arm = copy @arm(side)
   if arm.activity is not :idle { fail Refusal.busy }

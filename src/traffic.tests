@@ -260,3 +260,14 @@ test "an arm counts as in a zone if it overlaps it, and only if it comes within 
     }
   }
 }
+
+test "with the middle as the only shared zone, no move is refused for a deadlock" (seed: Int) {
+  var rng = random.new(seed), traffic = at_start()
+  traffic.add_zone("mid", Zone { kind: :shared, bounds: rectangle(-240, -480, 240, 480) })
+  traffic.add_zone("post", Zone { ..any_zone(edit rng), kind: :keep_out }) catch :zone_in_use {}
+  for _ in 0..30 {
+    traffic.jostle(edit rng)
+    expect traffic.deadlock is none
+    traffic.pass(rng.below(3000) * 1ms)
+  }
+}

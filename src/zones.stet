@@ -63,6 +63,15 @@ pub data Meeting { zone: Name, near: Point }
 fn Zones.first_met(self, swept: Area, is_in_way: pure fn(Zone) -> Bool) -> Meeting? {
   claim (result is none)
     == every _, zone in @named { not (is_in_way(zone) and enters(swept, zone.bounds)) }
+  claim if result is some(met) {
+    @named.get(met.zone) is some(zone) and is_in_way(zone) and enters(swept, zone.bounds)
+  }
+
+  claim if result is some(met) {
+    every name, zone in @named {
+      if is_in_way(zone) and enters(swept, zone.bounds) { met.zone <= name }
+    }
+  }
 
   var first: Meeting? = none
   for name, zone in @named {

@@ -107,3 +107,13 @@ pub proof fn apart_is_clear(left_area: Area, right_area: Area) {
     }
   }
 }
+
+pub spec fn is_within_reach(covered: Area, side: Side) -> Bool {
+  every square in 0..square_count {
+    if is_in(square, covered) { is_reachable(square, side) }
+  }
+}
+
+pub proof fn sweep_is_within_reach(move: Move) {
+  claim is_within_reach(move.swept, move.path.from.side)
+}
