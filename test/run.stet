@@ -175,6 +175,49 @@ fn halt_a_long_program(port: net.Port, left: net.Conn) {
   check_replies(replies, expected)
 }
 
+// Sets up as many zones as there can be, with the longest names. One is the shared middle. Each of
+// the others is shared and holds all of the left arm's side, or is a keep-out zone beyond reach.
+fn fill_with_zones(caller: net.Conn) {
+  _ = ask(caller, "zone {0.zero_pad(32)} shared -240 -480 240 480")
+  for index in 1..32 {
+    rest = if index % 8 == 0 {
+      "keep_out -9999 -9999 9999 -590"
+    } else {
+      "shared -9999 -9999 -240 9999"
+    }
+
+    _ = ask(caller, "zone {index.zero_pad(32)} {rest}")
+  }
+
+  _ = ask(caller, "zone extra shared 0 0 1 1", "refused too_many_zones")
+  if ask(caller, "zones", "ok ").count("=") != 32 { panic("a zone isn't listed") }
+}
+
+// Sends a program whole. Without a shared zone, two of these at once end in a deadlock.
+fn work_in_the_middle(caller: net.Conn, first: Str, second: Str) {
+  caller.add("move {first}\nwait\nmove {second}\nwait\nhome\nwait\n".bytes)
+  var replies = List<u8>()
+  while replies.count(byte => byte == '\n') < 6 {
+    replies.extend(caller.next() else panic("the server hung up"))
+  }
+
+  if replies.contains("refused") { panic("a program in the middle got {replies.utf8_lossy()}") }
+}
+
+// Both arms have to be at home, and are left there.
+fn take_turns_in_the_middle(port: net.Port, left: net.Conn) {
+  right = connect(port)
+  _ = ask(right, "control right strict")
+  fill_with_zones(left)
+  _ = tasks.all(
+    () => work_in_the_middle(left, "-60 100", "60 -100"),
+    () => work_in_the_middle(right, "60 -100", "-60 100"),
+  )
+
+  for index in 0..32 { _ = ask(right, "unzone {index.zero_pad(32)}") }
+  _ = ask(right, "quit", "ok")
+}
+
 fn main() {
   program = Env.get("PROGRAM") else panic("PROGRAM isn't set")
   port = settings.port("PORT") else panic("PORT isn't set")
@@ -189,11 +232,13 @@ fn main() {
   _ = tasks.all(() => fetch_part(left, 0), () => fetch_part(right, 40))
 
   _ = ask(right, "quit", "ok")
+  take_turns_in_the_middle(port, left)
   halt_a_long_program(port, left)
   _ = ask(left, "move 0 0")
   _ = ask(left, "wait", "state=idle")
   stay_through_a_long_program(port)
   leave_in_every_way(port, left)
+  fill_with_zones(left)
   make_largest_moves(left)
 
   // On Windows, :term is a kill.
