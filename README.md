@@ -21,6 +21,17 @@ It leaves the left arm there, so the right arm has to wait if it's sent to the s
     printf '%s\n' 'control right' 'move 0 0' quit >&3
     cat <&3
 
+On a fresh server, these two programs run at once and work on one piece in the middle. Each begins
+with the same shared zone, so the arms take turns there. Without it, both would halt in a deadlock.
+
+    mid='zone mid shared -240 -480 240 480'
+    exec 3<>/dev/tcp/127.0.0.1/9000 4<>/dev/tcp/127.0.0.1/9000
+    printf '%s\n' 'control left strict' "$mid" 'move -60 100' wait 'move 60 -100' wait \
+      home wait quit >&3
+    printf '%s\n' 'control right strict' "$mid" 'move 60 -100' wait 'move -60 100' wait \
+      home wait quit >&4
+    cat <&3; cat <&4
+
 There's no sign-in and nothing is saved, so listen only where you trust the callers.
 
 ## The cell
@@ -48,6 +59,7 @@ A request is a line of up to 256 bytes, and gets one line in reply. Anyone may s
 | `control left strict` or `right strict` | Takes that arm, and makes the connection halt at a refusal |
 | `status left` or `right` | Reports on that arm |
 | `parts` | Lists each part's position, or the arm that holds it: `ok bolt=0,0 nut=left` |
+| `zones` | Lists the zones by name, each with the arm that's in it: `ok mid=shared,-240,-480,240,480,left post=keep_out,-560,170,-510,220,-` |
 | `quit` | Ends the connection |
 
 These need an arm, and reply with its status:
@@ -62,6 +74,7 @@ These need an arm, and reply with its status:
 | `pick` | Takes the part that's within 10 mm of the gripper |
 | `place` | Puts the held part down under the gripper |
 | `add NAME X Y`, `remove NAME` | Puts a new part on the table, or takes one away |
+| `zone NAME shared\|keep_out X1 Y1 X2 Y2`, `unzone NAME` | Sets up a rectangular zone, with X1 < X2 and Y1 < Y2, or removes one |
 | `resume` | Ends a halt, and is harmless if there's none |
 
 A move replies at once and then takes real time, so follow it with `wait`. Unless the connection is
@@ -79,6 +92,7 @@ A status has these fields. What follows ` -- ` in any reply is for a person to r
 - `state=waiting` adds `to`, `bend` and `swept_mm2` for the preferred bend, then `blocked_by`, a
   point of the overlap `near`, and a `cause`. That's `path` if the other arm is moving, `arm` if
   it's standing, and `deadlock` during one. The move starts by itself when the way is clear.
+  If a shared zone blocks that bend, there's also a `zone`, as described under Zones.
 
 A request that's refused gets `refused REASON … -- explanation`. It may begin a deadlock or a
 halt, and changes nothing else.
@@ -88,13 +102,42 @@ halt, and changes nothing else.
 | `deadlock` | Each arm is in the other's way. If your move is refused, move out of the other's way. If your `wait` is, `cancel` and back off |
 | `too_far`, `too_close`, `shoulder_limit` | The target, or the point `near` on the line, can't be reached |
 | `elbow_flip` | The line's target can be reached only with the other bend |
-| `busy` | The arm is moving or waiting |
+| `keep_out` | The move would take the arm into that `zone`, at `near` |
+| `busy` | The arm is moving or waiting. For `zone` and `unzone`, either arm is waiting |
 | `arm_taken`, `has_arm`, `no_arm` | An arm has one caller, and a caller has one arm |
 | `nothing_to_pick`, `gripper_full`, `gripper_empty`, `occupied`, `off_table` | The part can't be picked or put there |
 | `name_taken`, `no_part`, `part_held` | The part can't be added or removed |
+| `name_taken`, `no_zone`, `too_many_zones`, `zone_in_use` | The zone can't be set up or removed |
 | `halted` | The connection is strict, and an earlier request was refused |
 | `usage` | The arguments are wrong |
 | `unknown_command`, `too_long`, `full`, `stopping` | The server then closes the connection |
+
+### Zones
+An arm is *in* a zone if any of it overlaps the zone, where it stands or anywhere along a move that
+it has started and not finished. One that comes within 13 mm may count as in it.
+
+**A shared zone** has one arm in it at a time.
+- A move that would enter one that the other arm is in is blocked, just as if that arm were in its
+  way. It takes the other bend, waits, or is refused with `deadlock`.
+- If one blocks a move's preferred bend, each reply with `blocked_by` for that move also has
+  `zone=NAME`, and `near` is where the move meets the zone. A `cause` of `path` or `arm` becomes
+  `zone`.
+- If the only one covers all that both arms can reach, as -240 -480 240 480 does, there's never a
+  deadlock. End a program outside it, as `home` does, or the other arm can't enter.
+
+**A keep-out zone** never has an arm in it. Use one for a clamp or a post.
+- A bend that would enter one is never taken or waited for, so the other becomes the preferred one,
+  if the move allows it.
+- If none is left, the move gets `refused keep_out zone=NAME near=X,Y`, for the first bend tried.
+  That comes after `busy` and the refusals for reach, and never begins a deadlock.
+
+Where several zones apply, a reply gives the first by name. Names and coordinates are written as for
+parts, but zones don't affect parts or their names. Zones may overlap each other and go beyond the
+table. They stay when a caller leaves, and either caller may remove any of them.
+
+Repeating a zone exactly is accepted and changes nothing. Otherwise the first of these refusals
+applies: `name_taken` or `no_zone`; `too_many_zones` beyond 32; `busy` while either arm's move is
+waiting; `zone_in_use` if a new keep-out zone would have an arm in it, or a new shared zone both.
 
 ### Deadlocks
 A deadlock begins when a move is refused with `deadlock`, because the arm that's in its way is
@@ -107,13 +150,18 @@ refusals don't restart it, and it goes on if the refused caller leaves.
   `wait` whose limit comes no later gets the status, as usual.
 - The move goes on waiting. Its caller may `cancel`, or `wait` again.
 
+Any move that the refused arm starts ends a deadlock, even one that makes no room, since the cell
+can't tell a retreat in several moves from a retry. So if its caller shifts a little and tries again
+more often than every two seconds, the other's `wait` never hears of it. To be safe from that, share
+the middle with a zone, or give `wait` a limit.
+
 ### Halts
 Any refusal halts a strict connection, including `usage` and a refused `wait`. Use one whenever you
 send lines ahead of their replies.
 
-- During a halt, a well-formed `move`, `line`, `home`, `wait`, `pick`, `place`, `add` or `remove` at
-  once gets `refused halted after=REASON`, with the reason of the refusal that began it. Other
-  requests are answered as usual, so you can still `cancel`.
+- During a halt, a well-formed `move`, `line`, `home`, `wait`, `pick`, `place`, `add`, `remove`,
+  `zone` or `unzone` at once gets `refused halted after=REASON`, with the reason of the refusal that
+  began it. Other requests are answered as usual, so you can still `cancel`.
 - A move that was already accepted carries on, whether it's moving or waiting.
 - `resume` ends the halt, and the connection stays strict.
 - The other caller, and this arm's next caller, aren't halted.
@@ -132,11 +180,16 @@ that are drawn for one pose. Those three are only tested.
   and the arm follows it. No joint passes its limit or turns faster than 90° a second. At every
   moment of a straight move, the elbow is bent at least 10° to the side that it started on.
 - **Time.** A move ends when its path does, and no command interrupts it. A waiting move starts at
-  the moment that the other arm arrives clear of it. The cell is brought up to date before each
-  command and status, and no arrival is then overdue.
+  the moment that the other arm arrives clear of it and of its shared zones. The cell is brought up
+  to date before each command, status and list of zones, and no arrival is then overdue.
 - **Waiting.** Both arms are never waiting. An arm takes the first of its planned moves that's clear
-  of what the other has reserved, and waits only while none is. Unless you name a bend, each one
-  that reaches is planned, starting with the one that the elbow has.
+  of what the other has reserved and of the shared zones that the other is in, and waits only while
+  none is. Unless you name a bend, each one that reaches and enters no keep-out zone is planned,
+  starting with the one that the elbow has.
+- **Zones.** No square that an arm has reserved touches a keep-out zone, and no shared zone is
+  touched by both arms' squares. Only a `zone` or `unzone` that's accepted changes a zone, and it
+  changes nothing else. If the only shared zone touches every square that both arms can be drawn
+  on, there's never a deadlock. That -240 -480 240 480 does so is only tested.
 - **Deadlocks.** One begins exactly when a move is refused for leaving both arms waiting, has the
   target last refused, and ends exactly as described above. Each time that a `wait` looks at the
   cell, it's refused exactly if it has spent two seconds within one deadlock, and did so before its
@@ -146,9 +199,10 @@ that are drawn for one pose. Those three are only tested.
   change a part, and each changes just one. The last two happen only while the arm is idle, and at
   its gripper: within 10 mm for a `pick`, and exactly for a `place`.
 - **Commands.** A move is accepted exactly when its arm is idle, its target is in reach (and for a
-  line, the points on the way) and it wouldn't leave both arms waiting. `home` is such a move, to
-  the arm's own home. `cancel`, `pick`, `place`, `add` and `remove` are accepted exactly when none
-  of the reasons above applies. A command that's refused changes neither arm and no part.
+  line, the points on the way) by a bend that enters no keep-out zone, and it wouldn't leave both
+  arms waiting. `home` is such a move, to the arm's own home. `cancel`, `pick`, `place`, `add`,
+  `remove`, `zone` and `unzone` are accepted exactly when none of the reasons above applies. A
+  command that's refused changes neither arm, no part and no zone.
 - **Callers.** A connection commands only an arm that it has taken and still has, and an arm that
   has a caller can't be taken. A command doesn't change the other arm's move or what it holds.
   Freeing an arm drops its waiting move and starts no other.
@@ -165,19 +219,22 @@ and the clock never goes back.
 - That a footprint holds the whole arm, even when the arm is 2.1 mm from that pose. With the proofs
   above, this is why the arms never touch. That's also measured under random commands, as is that an
   arm waits for a standing one only if it would come within 13 mm of it.
+- That the arms' bodies keep to the zones, which follows in the same way and is measured with random
+  zones. So is that an arm counts as in a zone only if it comes within 13 mm of it.
 - That a move takes no longer than it has to, and the speed of a line.
-- Which reason a refusal gives.
+- Which reason a refusal gives, and which `zone` and `near` a reply has.
 - The protocol: reading requests, wording replies, when `wait` replies, noticing that a caller has
   left and freeing only its arm, callers who act at once, and shutdown. Random commands from three
-  callers, strict or plain, are compared with a plain model, and so are the replies to a `wait` in
-  random deadlocks.
+  callers, strict or plain, with zones or without, are compared with a plain model, and so are the
+  replies to a `wait` in random deadlocks.
 
 ## The code
 Each file in src/ builds on those before it.
 - **layout**, **kinematics** and **path** have the measurements, the angles, and poses over time.
 - **area** and **sweep** draw what an arm covers on a 5 mm grid, rounding outward.
   src/proofs/ has sweep's lemmas.
+- **parts** and **zones** have the parts, and the zones with what they block.
 - **plan**, **arm** and **traffic** choose a move, and decide whether it starts, waits or is refused.
-- **parts** and **cell** have the parts and the callers' commands. **refusal** lists the reasons.
+- **cell** has the callers' commands. **refusal** lists the reasons.
 - **waits** decides when a `wait` is over.
 - **protocol**, **replies**, **talk** and **main** are the server. Only the last two use the network or the clock.
