@@ -108,7 +108,7 @@ pub fn handle_connection(edit connection: listener.Connection) {
   var control: Control? = none
   loop {
     invariant if control is some(held) { Cell.join(side: held.side) returned _ }
-    invariant not Cell.leave called
+    invariant not Cell.leave called  // An arm is freed only as its connection ends.
     invariant (any answer(_, _, asked) returned _ { asked is :control(_, true) })
       == (control is some(held) and held.mode is not :plain)
     invariant must_halt() == (control is some(held) and held.mode is :halted(_))

@@ -229,9 +229,7 @@ proof fn waiter_blocks_nothing(traffic: Traffic, side: Side) {
       if zone.kind is :shared { not enters(other.reserved, zone.bounds) }
     }
 
-    prove every move: Move { is_within_reach(move.swept, move.path.from.side) } by {
-      sweep_is_within_reach(move)
-    }
+    prove every move: Move { is_within_reach(move.swept, move.path.from.side) }
   }
 }
 
