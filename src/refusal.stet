@@ -1,8 +1,6 @@
 // Why the cell can refuse a command. A refusal never changes an arm, a part or a zone.
 import ./layout { Point, Side }
 
-pub const max_zones = 32
-
 // Where a move would run into the other arm, or into a shared `zone` that the other arm is in.
 pub data Blockage { near: Point, zone: Text? }
 

@@ -5,10 +5,10 @@ import ./kinematics { Angle }
 import ./layout { Point, Side }
 import ./parts { Parts }
 import ./protocol { BadLine }
-import ./refusal { Blockage, Refusal, max_zones }
+import ./refusal { Blockage, Refusal }
 import ./sweep { Move }
 import ./traffic { Traffic }
-import ./zones { Zone }
+import ./zones { Zone, max_zones }
 
 pub fn bad_line(bad: BadLine) -> Text {
   match bad {

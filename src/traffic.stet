@@ -1,4 +1,4 @@
-// Keeps the two arms out of each other's way.
+// Keeps the two arms out of each other's way, and to the rules of the zones.
 //
 // No timer runs. `advance` replays the arrivals up to a given time, and starts a waiting move at
 // the very moment that its way cleared, so the outcome doesn't depend on when it's called.
@@ -193,7 +193,7 @@ pub spec fn deadlock_after(before: Traffic, side: Side, goal: Goal) -> Deadlock?
   Deadlock { waiter: side.other(), since, wants: goal.target }
 }
 
-// Whether there's just one shared zone, and it covers all that both arms can reach.
+// Whether the only shared zone, under one name or several, covers all that both arms can reach.
 spec fn shares_the_middle(zones: Zones) -> Bool {
   opaque
   any _, middle in zones.named {

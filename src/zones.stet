@@ -2,7 +2,9 @@
 import ./area { Area, are_apart, enters }
 import ./layout { Point, Rectangle }
 import ./parts { Name }
-import ./refusal { Blockage, Refusal, max_zones }
+import ./refusal { Blockage, Refusal }
+
+pub const max_zones = 32
 
 pub type Kind = shared | keep_out
 pub data Zone { kind: Kind, bounds: Rectangle }
