@@ -819,6 +819,24 @@ test "of the shared zones that block a move, the first by name is given" with sc
   })
 }
 
+test "of a move and a keep-out zone across it that are sent at once, one is refused"
+    with scenarios {
+  with_both_arms(() => {
+    (move, zone) = simulate(only: [], () => {
+      tasks.all(
+        () => ask("left", "line -350 300"),
+        () => ask("right", "zone k keep_out -330 280 -320 290"),
+      )
+    })
+
+    if move.starts_with("ok") {
+      expect brief(zone) == "refused zone_in_use"
+    } else {
+      expect move.starts_with("refused keep_out zone=k ") and zone.starts_with("ok")
+    }
+  })
+}
+
 // Returns the replies to two strict programs that work on one piece in the middle.
 fn work_on_one_piece(setup: [Str]) -> List<List<Text>> {
   programs = [("left", "-60 100", "60 -100"), ("right", "60 -100", "-60 100")]
