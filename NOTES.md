@@ -1,7 +1,11 @@
 # Notes
 
 ## Open questions
-None.
+- What should `reset` do when a zone covers the home itself? The ticket names no refusal for that,
+  but putting the arm there would break rule 10, so the rule wins. If the arm at home would be in a
+  keep-out zone, `reset` gets `refused keep_out`. If it would be in a shared zone that the other arm
+  is in, it gets `refused zone_in_use`. Removing the zone or waiting for it would each break a "must
+  hold" of the ticket.
 
 ## Rules that must always hold
 1. The arms never touch. A move starts only when its swept area is clear of the other arm and its
@@ -20,14 +24,18 @@ None.
 10. No arm is ever in a keep-out zone, and the two arms are never in the same shared zone.
 11. If the only shared zone covers all that both arms can reach, as -240 -480 240 480 does, there's
     never a deadlock.
+12. After a `reset` that's accepted, my arm is idle at its home, with the bend `cw`.
+13. A `reset` changes no part and no zone, and never drops or interrupts the other arm's move.
 
 ## Other rules
 - Arms that would pass within about 12 mm of each other may count as overlapping.
-- An arm can always go back the way that it came, unless the other arm or a zone is now in the way.
+- An arm can always go back along its last move, unless it has been reset since, or the other arm or
+  a zone is now in the way.
 - An arm that only touches a zone's edge is in it.
 - A `near` that comes with a `zone` is a point of that zone that the move would sweep. It needn't be
-  the first one that the arm would touch.
+  the first one that the arm would touch. For a `reset`, it's one that the arm would cover at home.
 - If only one bend reaches a target, and it would enter a keep-out zone, the refusal is `keep_out`.
+- A `reset` that's refused neither begins nor ends a deadlock.
 - Names are in ASCII order, so the zone `Z` comes before `a`.
 - A move may wait without limit, even if the arm that's in its way has no caller.
 - Once its way is clear, a waiting move starts before any later move of the other arm. Until then,
