@@ -20,6 +20,8 @@ pub type Refusal =
   | deadlock(other: Side, blockage: Blockage, wanted: Point)
   // The same, as the caller that's waiting hears it. The other arm was refused a move to `wanted`.
   | wait_deadlocked(other: Side, blockage: Blockage, wanted: Point)
+  // A reset would put the arm in a shared zone that the other arm is in.
+  | home_in_use(other: Side, blockage: Blockage)
   | nothing_to_pick
   | no_part
   | name_taken
@@ -38,6 +40,7 @@ pub type Refusal =
 pub fn Refusal.reason(self) -> Text {
   match self {
     :wait_deadlocked(..) => "deadlock"
+    :home_in_use(..) => "zone_in_use"
     :zone_name_taken => "name_taken"
     :zones_busy(_) => "busy"
     else => @name

@@ -35,6 +35,8 @@ pub fn refused(refusal: Refusal) -> Text {
       + " {wanted}, so move out of its way first"
     :wait_deadlocked(other, blockage, wanted) => "deadlock {blocked_by(other, blockage)}"
       + " wants={wanted} -- {explain_deadlock(other, wanted)}, so cancel and back off"
+    :home_in_use(other, blockage) => "zone_in_use {blocked_by(other, blockage)} -- this arm's home"
+      + " is in that zone, so the {other.name} arm has to leave it first"
     :nothing_to_pick => "nothing_to_pick -- no part is under the gripper"
     :no_part => "no_part -- there's no such part"
     :name_taken => "name_taken -- another part has that name"

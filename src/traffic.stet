@@ -12,7 +12,7 @@ import ./refusal { Blockage, Refusal }
 import ./sweep {
   Move, apart_is_clear, are_clear, covers_common_reach, is_within_reach, sweep_is_within_reach,
 }
-import ./zones { Zone, Zones, is_clear, is_respected, share_no_zone, was_set }
+import ./zones { Zone, Zones, is_clear, is_respected, keeps_out, share_no_zone, was_set }
 
 // The arm on `waiter` is waiting for the other, whose move to `wants` was refused because of that.
 pub data Deadlock { waiter: Side, since: MonotonicTime, wants: Point }
@@ -181,7 +181,7 @@ pub spec fn has_set_out(
 }
 
 // The deadlock after the arm on `side` has asked for a move. One begins with a move that's refused
-// only because both arms would be left waiting, and lasts until the refused arm starts a move.
+// only because both arms would be left waiting, and ends if the refused arm starts a move.
 pub spec fn deadlock_after(before: Traffic, side: Side, goal: Goal) -> Deadlock? {
   arm = before.arm(side)
   if can_move(arm, before.arm(side.other()), before.zones, goal) { return none }
@@ -247,7 +247,7 @@ pub fn Traffic.request(edit self, side: Side, goal: Goal) {
 
   claim @deadlock == deadlock_after(old self, side, goal)
 
-  // Only a move that starts ends a deadlock, so a caller can't hide one by trying again.
+  // A move ends a deadlock only if it starts, so a caller can't hide one by trying again.
   claim if old @deadlock is some(earlier) and @arm(side).activity is not :moving(..) {
     @deadlock is some(deadlock) and deadlock.since == earlier.since
   }
@@ -276,6 +276,53 @@ pub fn Traffic.request(edit self, side: Side, goal: Goal) {
 pub fn Traffic.withdraw(edit self, side: Side) {
   if @deadlock_of(side) is not none { @deadlock = none }
   if side is :left { @left.withdraw() } else { @right.withdraw() }
+}
+
+// A reset follows no path, so only the place where the arm would stand has to be free.
+pub spec fn can_reset(traffic: Traffic, side: Side) -> Bool {
+  traffic.arm(side).activity is :idle and {
+    home = Arm.at_home(side)
+    keeps_out(home.reserved, traffic.zones)
+      and share_no_zone(home.reserved, traffic.arm(side.other()).reserved, traffic.zones)
+  }
+}
+
+// Whether the arm on `side` is idle at its home, and the other is as it was, unless it was waiting
+// and has now set off on the best move that's clear.
+pub spec fn was_reset(before: Traffic, after: Traffic, side: Side) -> Bool {
+  arm = after.arm(side)
+  (earlier, other) = (before.arm(side.other()), after.arm(side.other()))
+  is_home = arm.activity is :idle and arm.stance.point == side.home and arm.stance.bend == :cw
+  if earlier.activity is :waiting(goal, options)
+      and first_clear(options, arm.reserved, after.zones) is some(move) {
+    is_home and other.activity == :moving(goal, move, after.now) and other.stance == earlier.stance
+  } else {
+    is_home and identical(other, earlier)
+  }
+}
+
+// Puts an arm at its home at once. It can't wait, so it's refused if a zone keeps it from there.
+pub fn Traffic.reset(edit self, side: Side) {
+  claim succeeds == can_reset(old self, side)
+  claim @now == old @now and identical(@zones, old @zones)
+  claim if succeeds {
+    was_reset(old self, self, side) and @deadlock is none
+  } else {
+    identical(self, old self)
+  }
+
+  if @arm(side).activity is not :idle { fail Refusal.busy }
+  arm = Arm.at_home(side)
+  var other = copy @arm(side.other())
+  if @zones.keep_out_met(arm.reserved) is some(met) { fail Refusal.keep_out(met.zone, met.near) }
+  if @zones.blockage(arm.reserved, other.reserved) is some(blockage) {
+    if blockage.zone is none { panic("an arm has reached the other's home") }
+    fail Refusal.home_in_use(side.other(), blockage)
+  }
+
+  other.start_if_clear(arm.reserved, @zones, @now)
+  @deadlock = none
+  (@left, @right) = if side is :left { (arm, other) } else { (other, arm) }
 }
 
 pub spec fn has_waiting_move(traffic: Traffic) -> Bool {

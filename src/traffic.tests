@@ -91,6 +91,47 @@ test "grippers may stop 13 mm apart but may not touch, wherever the grid's lines
   expect traffic.right.activity is :waiting(..)
 }
 
+test "a reset takes no time, and starts the move that was waiting for that arm" {
+  var traffic = with_right_waiting()
+  expect traffic.reset(:right) fails :busy
+  traffic.pass(1h)
+  traffic.reset(:left)
+  expect traffic.left == at_start().left
+  expect traffic.right.activity is :moving(_, _, since) and since == traffic.now
+  expect traffic.reset(:right) fails :busy
+}
+
+test "a reset doesn't put any of an arm in a keep-out zone" {
+  // At home, the gripper is in the first, and the elbow is in the second.
+  bounds = each(rectangle(-359, 341, -341, 359), rectangle(-560, 170, -510, 220))
+  var traffic = at_start()
+  traffic.go(:left, 0, 0)
+  traffic.pass(1s)
+  traffic.add_zone("post", Zone { kind: :keep_out, bounds })
+  traffic.go(:right, 0, 0)
+  before = copy traffic
+  expect traffic.reset(:left) fails :keep_out("post", _)
+  expect traffic == before
+}
+
+test "a reset doesn't put an arm in a shared zone that the other is in, or has set off for" {
+  var traffic = at_start()
+  traffic.go(:left, -350, -350)
+  traffic.pass(5s)
+  traffic.add_zone("back", Zone { kind: :shared, bounds: rectangle(-400, 340, 400, 400) })
+  traffic.go(:right, 300, 350)
+  expect traffic.right.activity is :moving(..)
+  traffic.pass(each(0s, 5s))
+  before = copy traffic
+  expect traffic.reset(:left) fails :home_in_use(:right, Blockage { zone: "back", .. })
+  expect traffic == before
+
+  traffic.pass(5s)
+  traffic.reset(:right)
+  traffic.reset(:left)
+  expect traffic.left == at_start().left and traffic.right == at_start().right
+}
+
 // The rest measures the arms themselves, and knows nothing of grids or reservations.
 fn distance_to_link(at: Vec2<F64>, start: Vec2<F64>, end: Vec2<F64>) -> F64 {
   span = end - start
