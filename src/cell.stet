@@ -5,8 +5,8 @@ import ./parts { Name, Parts, can_pick, has_room_at, only_changed, was_picked, w
 import ./plan { Goal }
 import ./refusal { Refusal }
 import ./traffic {
-  Deadlock, Traffic, can_add_zone, can_move, deadlock_after, has_set_out, has_waiting_move,
-  keeps_time, was_zoned,
+  Deadlock, Traffic, can_add_zone, can_move, can_reset, deadlock_after, has_set_out,
+  has_waiting_move, keeps_time, was_reset, was_zoned,
 }
 import ./zones { Zone }
 
@@ -16,11 +16,11 @@ pub type Cell { pub readonly traffic: Traffic, pub readonly parts: Frozen<Parts>
   claim every method except [obey] { identical(@traffic.zones, old @traffic.zones) }
   claim every method except [join, leave] { identical(@taken, old @taken) }
   claim every method except [obey, leave] { @traffic.deadlock == old @traffic.deadlock }
+  claim every method except [advance] { @traffic.now == old @traffic.now }
 
-  // Only time moves an arm.
-  claim every method except [advance] {
-    @traffic.now == old @traffic.now
-      and stays_put(old @traffic.left, @traffic.left, @traffic.now)
+  // Only time or a reset moves an arm. `obey` has its own claim for this.
+  claim every method except [advance, obey] {
+    stays_put(old @traffic.left, @traffic.left, @traffic.now)
       and stays_put(old @traffic.right, @traffic.right, @traffic.now)
   }
 
@@ -84,6 +84,7 @@ pub fn Cell.leave(edit self, side: Side) {
 pub type Command =
   | move(Goal)
   | home
+  | reset
   | cancel
   | pick
   | place
@@ -104,6 +105,7 @@ spec fn is_valid(cell: Cell, side: Side, command: Command) -> Bool {
   match command {
     :move(goal) => can_move(arm, other, cell.traffic.zones, goal)
     :home => can_move(arm, other, cell.traffic.zones, home_goal(side))
+    :reset => can_reset(cell.traffic, side)
     :cancel => arm.activity is not :moving(..)
     :pick => arm.activity is :idle and can_pick(cell.parts, side, arm.stance.point)
     :place => arm.activity is :idle
@@ -126,6 +128,9 @@ spec fn was_obeyed(before: Cell, after: Cell, side: Side, command: Command) -> B
   match command {
     :move(goal) => same_parts and has_set_out(arm, other, zones, goal, after.traffic.now)
     :home => same_parts and has_set_out(arm, other, zones, home_goal(side), after.traffic.now)
+    :reset => same_parts
+      and was_reset(before.traffic, after.traffic, side)
+      and arm.stance.point == home_goal(side).target
     :cancel => same_parts and arm.activity is :idle
     :pick => same_arms
       and arm.activity is :idle
@@ -152,6 +157,7 @@ pub fn Cell.obey(edit self, side: Side, command: Command) {
   claim @traffic.deadlock == match command {
     :move(goal) => deadlock_after(old @traffic, side, goal)
     :home => deadlock_after(old @traffic, side, home_goal(side))
+    :reset => if succeeds { none } else { old @traffic.deadlock }
     :cancel => deadlock_after_withdrawal(old @traffic, side)
     :pick | :place | :add(..) | :remove(_) | :zone(..) | :unzone(_) => old @traffic.deadlock
   }
@@ -166,8 +172,18 @@ pub fn Cell.obey(edit self, side: Side, command: Command) {
     identical(@traffic.zones, old @traffic.zones)
   }
 
-  // A caller can't move the other arm, or change what it holds.
+  // An arm jumps only when it's idle and its own caller resets it.
+  claim stays_put((old @traffic).arm(side.other()), @traffic.arm(side.other()), @traffic.now)
+  claim stays_put((old @traffic).arm(side), @traffic.arm(side), @traffic.now)
+    or (command is :reset and succeeds and (old @traffic).arm(side).activity is :idle)
+
+  // A caller can't move the other arm, drop its move or change what it holds. A reset may only let
+  // the move that it's waiting with start.
+  claim @traffic.arm(side.other()).goal() == (old @traffic).arm(side.other()).goal()
   claim identical(@traffic.arm(side.other()), (old @traffic).arm(side.other()))
+    or (command is :reset
+      and succeeds
+      and (old @traffic).arm(side.other()).activity is :waiting(..))
   claim every name: Name {
     (@parts.places.get(name) == :gripper(side.other()))
       == ((old @parts).places.get(name) == :gripper(side.other()))
@@ -183,6 +199,7 @@ pub fn Cell.obey(edit self, side: Side, command: Command) {
   match command {
     :move(goal) => @traffic.request(side, goal)
     :home => @traffic.request(side, Goal.home(side))
+    :reset => @traffic.reset(side)
     :cancel => {
       if @traffic.arm(side).activity is :moving(..) { fail Refusal.busy }
       @traffic.withdraw(side)

@@ -140,6 +140,7 @@ test "only an arm's caller can move it" with scenarios {
         "move 0 0",
         "line 0 0",
         "home",
+        "reset",
         "cancel",
         "wait",
         "pick",
@@ -863,6 +864,84 @@ test "without the zone, those programs both halt" with scenarios {
     for replies in work_on_one_piece([]) {
       expect replies.last() == "refused halted after=deadlock"
     }
+  })
+}
+
+test "a reset puts an arm at its home at once, and frees the place where it stood" with scenarios {
+  with_both_arms(() => {
+    at_home =
+      "ok arm=left state=idle at=-350,350 shoulder=134.415 elbow=-101.537 holding=- caller=yes"
+    expect run_program("left", ["move 0 0", "wait", "reset", "reset"])[2..] == [at_home, at_home]
+    replies = run_program("right", ["move 0 0", "wait", "reset"])
+    expect fields(replies[0], "state") == "state=moving"
+    expect fields(replies[2], "state at") == "state=idle at=350,-350"
+  })
+}
+
+test "a reset gets past a keep-out zone that shuts the way home" with scenarios {
+  with_both_arms(() => {
+    accept("left", ["move -100 -200", "wait", "zone clamp keep_out -200 270 -160 310"])
+    expect ask("left", "home").starts_with("refused keep_out zone=clamp ")
+    expect fields(ask("left", "reset"), "state at") == "state=idle at=-350,350"
+    expect ask("left", "zones") == "ok clamp=keep_out,-200,270,-160,310,-"
+    expect ask("left", "move -100 -200 cw").starts_with("refused keep_out zone=clamp ")
+  })
+}
+
+test "a reset bends the elbow cw" with scenarios {
+  with_both_arms(() => {
+    (target, elbow) = each(("-300 300", "113.578"), ("-350 350", "101.537"))
+    replies = run_program("left", ["move {target} ccw", "wait", "reset", "line -200 200"])
+    expect fields(replies[1], "elbow") == "elbow={elbow}"
+    expect fields(replies[2], "elbow") == "elbow=-101.537"
+    expect fields(replies[3], "state bend") == "state=moving bend=cw"
+  })
+}
+
+test "a part stays in the gripper through a reset" with scenarios {
+  with_both_arms(() => {
+    accept("left", ["add bolt -200 200", "move -200 200", "wait", "pick"])
+    expect fields(ask("left", "reset"), "at holding") == "at=-350,350 holding=bolt"
+    expect ask("left", "parts") == "ok bolt=left"
+    accept("left", ["place"])
+    expect ask("left", "parts") == "ok bolt=-350,350"
+  })
+}
+
+test "only an idle arm is reset, and the move that waited for it starts at once" with scenarios {
+  with_both_arms(() => {
+    replies = run_briefly("left", ["move 0 0", "reset", "wait"])
+    expect replies[1] == "refused busy" and fields(replies[2], "at") == "at=0,0"
+    expect fields(ask("right", "move 0 0"), "state") == "state=waiting"
+    expect refusal_of("right", "reset") == "refused busy"
+    expect state_of("right") == "state=waiting at=350,-350"
+
+    expect ask("right", "wait") == ""
+    expect fields(run_program("left", ["reset", "status right"])[1], "state remaining_ms")
+      == "state=moving remaining_ms=1000"
+    expect fields(listen("right", 1s), "state at") == "state=idle at=0,0"
+  })
+}
+
+test "a reset is a way out of a deadlock" with scenarios {
+  with_left_waiting(() => {
+    expect ask("right", "move -60 100").starts_with("refused deadlock ")
+    replies = run_program("right", ["reset", "status left"])
+    expect replies[0].starts_with("ok arm=right ")
+    expect fields(replies[1], "state") == "state=moving"
+    expect fields(run_program("left", ["wait"])[0], "state at") == "state=idle at=60,-100"
+  })
+}
+
+test "a reset needs an arm, takes no arguments and is refused in a halt" with scenarios {
+  with_server(() => {
+    accept("left", ["control left strict", "move 0 0", "wait"])
+    accept("right", ["control right"])
+    expect refusal_of("guest", "reset") == "refused no_arm"
+    expect run_briefly("left", ["reset now", "reset"])
+      == ["refused usage", "refused halted after=usage"]
+    expect state_of("left") == "state=idle at=0,0"
+    expect fields(run_program("left", ["resume", "reset"])[1], "at") == "at=-350,350"
   })
 }
 

@@ -35,7 +35,8 @@ fn usage_of(command: Str) -> Text? {
     "zone" =>
       "zone NAME shared|keep_out X1 Y1 X2 Y2, where {names}, {coordinates}, X1 < X2 and Y1 < Y2"
     "unzone" => "unzone NAME, where {names}"
-    "home" | "cancel" | "pick" | "place" | "parts" | "zones" | "resume" | "quit" => "{command}"
+    "home" | "reset" | "cancel" | "pick" | "place" | "parts" | "zones" | "resume" | "quit" =>
+      "{command}"
     else => none
   }
 }
@@ -56,6 +57,7 @@ fn parse_words(words: [Str]) -> Request? {
     ["move", x, y, bend] => parse_move(x, y, :joints(try Bend.from_name(bend)))
     ["line", x, y] => parse_move(x, y, :line)
     ["home"] => :command(:home)
+    ["reset"] => :command(:reset)
     ["cancel"] => :command(:cancel)
     ["pick"] => :command(:pick)
     ["place"] => :command(:place)

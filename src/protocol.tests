@@ -19,6 +19,7 @@ test "a known command with bad arguments gets its usage" {
     "add bolt 0",
     "remove {"x".repeat(33)}",
     "home now",
+    "reset left",
     "status",
     "status left strict",
     "control strict",
