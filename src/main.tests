@@ -945,6 +945,89 @@ test "a reset needs an arm, takes no arguments and is refused in a halt" with sc
   })
 }
 
+test "a reset is refused while a keep-out zone covers the home" with scenarios {
+  with_server(() => {
+    accept("left", ["control left strict", "move 0 0", "wait"])
+    accept("left", ["zone post keep_out -560 170 -510 220", "zone vise keep_out -359 341 -341 359"])
+    expect run_briefly("left", ["line 0 -50", "reset", "resume", "wait"])[1] == "refused busy"
+    expect run_briefly("left", ["reset", "move 0 0", "zones"]) == [
+      "refused keep_out zone=post near=-558,198",
+      "refused halted after=keep_out",
+      "ok post=keep_out,-560,170,-510,220,- vise=keep_out,-359,341,-341,359,-",
+    ]
+
+    expect state_of("left") == "state=idle at=0,-50"
+    accept("left", ["resume", "unzone post", "unzone vise", "reset"])
+  })
+}
+
+// The left arm's home is in the first, and the right arm's is in the second.
+const back = "zone back shared -400 340 400 400"
+const front = "zone front shared -400 -400 400 -340"
+
+test "a reset is refused while the other arm is in a shared zone that covers the home"
+    with scenarios {
+  with_both_arms(() => {
+    accept("left", ["move -350 -350", "wait"])
+    accept("right", ["move 300 350", "wait", back, front, "home"])
+    expect ask("left", "reset")
+      == "refused zone_in_use blocked_by=right zone=back near=-358,353 -- this arm's home is in"
+        + " that zone, so the right arm has to leave it first"
+    expect state_of("left") == "state=idle at=-350,-350"
+    expect fields(ask("guest", "status right"), "state cause") == "state=waiting cause=zone"
+
+    accept("left", ["line -350 -250", "wait"])
+    accept("right", ["wait"])
+    expect fields(ask("left", "reset"), "state at") == "state=idle at=-350,350"
+  })
+}
+
+test "a reset ends a deadlock even if it makes no room, and the other arm goes on waiting"
+    with scenarios {
+  with_both_arms(() => {
+    accept("right", [back, front, "move 300 350"])
+    expect ask("left", "move -300 -350").starts_with("refused deadlock ")
+    accept("left", ["reset"])
+    expect fields(reply_after(3s, "right", "wait 3000"), "state to cause zone")
+      == "state=waiting to=300,350 cause=zone zone=back"
+  })
+}
+
+test "a reset that's refused doesn't end a deadlock" with scenarios {
+  with_left_waiting(() => {
+    accept("left", ["cancel", "zone post keep_out 510 -220 560 -170", "move 60 -100"])
+    expect ask("right", "move -60 100").starts_with("refused deadlock ")
+    expect ask("right", "reset").starts_with("refused keep_out zone=post ")
+    expect fields(reply_after(2s, "left", "wait"), "wants") == "wants=-60,100"
+  })
+}
+
+test "a reset leaves the other arm's started move alone" with scenarios {
+  with_both_arms(() => {
+    accept("left", ["move -350 -350", "wait"])
+    accept("right", ["move 0 0"])
+    replies = run_program("left", ["status right", "reset", "status right"])
+    expect fields(replies[1], "state at") == "state=idle at=-350,350"
+    expect fields(replies[0], "state") == "state=moving" and replies[2] == replies[0]
+  })
+}
+
+test "of a reset and a move into one shared zone that are sent at once, one gets it"
+    with scenarios {
+  with_both_arms(() => {
+    accept("left", ["move -350 -350", "wait", back])
+    (reset, move) = simulate(only: [], () => {
+      tasks.all(() => ask("left", "reset"), () => ask("right", "move 300 350"))
+    })
+
+    if reset.starts_with("ok") {
+      expect fields(move, "state zone") == "state=waiting zone=back"
+    } else {
+      expect reset.starts_with("refused zone_in_use ") and fields(move, "state") == "state=moving"
+    }
+  })
+}
+
 // A plain model of the cell, in the protocol's own words. Its arms go only to their homes and to
 // the middle, and each of its zones is around one of those places or out of reach. So it needs no
 // geometry, and it's only compared once the arms have come to rest.
