@@ -1084,7 +1084,7 @@ fn Model.answer(edit self, caller: Str, line: Str) -> Text? {
   words = line.words().list()
   if words is ["move", _] { return @refuse(caller, "usage") }
   if words[0] is "move" | "line" | "home" | "wait" | "pick" | "place" | "add" | "remove" | "zone"
-        | "unzone"
+        | "unzone" | "reset"
       and @halts.get(caller) is some(reason) {
     return "halted after={reason}"
   }
@@ -1142,9 +1142,9 @@ fn Model.carry_out(edit self, caller: Str, words: [Str]) -> Text? {
     _ if arm.is_waiting => return "busy"
     ["line", "0", "9000"] => return "too_far"
     ["move", "0", "0", "cw"] if @is_fenced_off(middle) => return "keep_out"
-    ["home"] if @is_fenced_off(arm.home) => return "keep_out"
+    ["home"] | ["reset"] if @is_fenced_off(arm.home) => return "keep_out"
     ["move", "0", "0", "cw"] => @arms[index].is_waiting = true
-    ["home"] => @arms[index].at = arm.home
+    ["home"] | ["reset"] => @arms[index].at = arm.home
     ["pick"] => {
       if @part_at(arm.side) is not none { return "gripper_full" }
       name = @part_at(arm.at) else return "nothing_to_pick"
@@ -1279,6 +1279,13 @@ const zone_lines: List<Text> = [
 
 test "as zones come and go, the server agrees with the plain model" (seed: Int) with scenarios {
   compare_with_model(seed, zone_lines)
+}
+
+const reset_lines: List<Text> = ["reset", "reset", "reset", "pick", "place"]
+
+test "with resets among zones and parts, the server agrees with the plain model" (seed: Int)
+    with scenarios {
+  compare_with_model(seed, zone_lines + reset_lines)
 }
 
 // What the caller of the arm that's in the way may do. The points are for the right arm.

@@ -302,6 +302,40 @@ test "an arm counts as in a zone if it overlaps it, and only if it comes within 
   }
 }
 
+test "a reset is refused if it would break a zone's rule, and only if it comes within 13 mm" (
+  seed: Int,
+) {
+  var rng = random.new(seed), traffic = at_start()
+
+  // Few random zones reach from a home to where the other arm can go, as these two do.
+  y = 200 + rng.below(200)
+  traffic.add_zone("back", Zone { kind: :shared, bounds: rectangle(-400, y, 400, 400) })
+  traffic.add_zone("front", Zone { kind: :shared, bounds: rectangle(-400, -400, 400, -y) })
+  for _ in 0..20 {
+    traffic.jostle(edit rng)
+    traffic.pass(rng.below(4000) * 1ms)
+    traffic.rezone(edit rng)
+    for side in Side.all {
+      if traffic.arm(side).activity is not :idle { continue }
+
+      // A zone's rule would be broken if its gap is 25 mm or less.
+      home = at_start().pose(side).skeleton(side)
+      gaps = traffic.zones.named.map((_, zone) => match zone.kind {
+        :keep_out => gap_to(home, zone.bounds)
+        :shared => max(gap_to(home, zone.bounds), traffic.least_gap_to(side.other(), zone.bounds))
+      })
+
+      var after = copy traffic
+      after.reset(side) catch _ {
+        expect gaps.any(each => each < 38.0)
+        continue
+      }
+
+      expect gaps.all(each => each > 25.0) and after.gap() > 50.0
+    }
+  }
+}
+
 test "with the middle as the only shared zone, no move is refused for a deadlock" (seed: Int) {
   var rng = random.new(seed), traffic = at_start()
   traffic.add_zone("mid", Zone { kind: :shared, bounds: rectangle(-240, -480, 240, 480) })
