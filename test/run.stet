@@ -65,6 +65,15 @@ fn make_largest_moves(caller: net.Conn) {
   _ = ask(caller, "line -198 -525", "state=moving")
 }
 
+// Runs many short trials, each of which begins at home.
+fn reset_between_trials(caller: net.Conn) {
+  for _ in 0..200 {
+    _ = ask(caller, "reset".pad_end(255), "state=idle at=-350,350")
+    _ = ask(caller, "line -350 349", "state=moving")
+    _ = ask(caller, "wait", "state=idle at=-350,349")
+  }
+}
+
 // Each arm takes a part from the middle of the table, so one has to wait for the other.
 fn fetch_part(caller: net.Conn, x: Int) {
   _ = ask(caller, "move {x} 5")
@@ -239,6 +248,7 @@ fn main() {
   stay_through_a_long_program(port)
   leave_in_every_way(port, left)
   fill_with_zones(left)
+  reset_between_trials(left)
   make_largest_moves(left)
 
   // On Windows, :term is a kill.
