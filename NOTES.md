@@ -35,7 +35,8 @@
 - A `near` that comes with a `zone` is a point of that zone that the move would sweep. It needn't be
   the first one that the arm would touch. For a `reset`, it's one that the arm would cover at home.
 - If only one bend reaches a target, and it would enter a keep-out zone, the refusal is `keep_out`.
-- A `reset` that's refused neither begins nor ends a deadlock.
+- A `reset` that's refused neither begins nor ends a deadlock, even if the arm that keeps it from
+  its home is itself waiting.
 - Names are in ASCII order, so the zone `Z` comes before `a`.
 - A move may wait without limit, even if the arm that's in its way has no caller.
 - Once its way is clear, a waiting move starts before any later move of the other arm. Until then,

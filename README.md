@@ -69,6 +69,7 @@ These need an arm, and reply with its status:
 | `move X Y [cw\|ccw]` | Turns both joints straight to the target's angles. Unless you name a bend, the elbow keeps the one it has, and flips only if that one is blocked or can't reach |
 | `line X Y` | Takes the gripper along a straight line, with the bend that the elbow has |
 | `home` | Moves to the arm's home, with the bend `cw` |
+| `reset` | Puts the arm at its home at once, with the bend `cw`. Unlike `home`, it takes no time and follows no path |
 | `wait [MILLISECONDS]` | Replies once the arm is idle, or that time has passed. A deadlock that lasts refuses it |
 | `cancel` | Drops a move that's waiting. One that has started always runs to its end |
 | `pick` | Takes the part that's within 10 mm of the gripper |
@@ -102,7 +103,8 @@ halt, and changes nothing else.
 | `deadlock` | Each arm is in the other's way. If your move is refused, move out of the other's way. If your `wait` is, `cancel` and back off |
 | `too_far`, `too_close`, `shoulder_limit` | The target, or the point `near` on the line, can't be reached |
 | `elbow_flip` | The line's target can be reached only with the other bend |
-| `keep_out` | The move would take the arm into that `zone`, at `near` |
+| `keep_out` | The move or `reset` would take the arm into that `zone`, at `near` |
+| `zone_in_use` | For `reset`, the arm's home is in that shared `zone`, and so is the other arm |
 | `busy` | The arm is moving or waiting. For `zone` and `unzone`, either arm is waiting |
 | `arm_taken`, `has_arm`, `no_arm` | An arm has one caller, and a caller has one arm |
 | `nothing_to_pick`, `gripper_full`, `gripper_empty`, `occupied`, `off_table` | The part can't be picked or put there |
@@ -111,6 +113,19 @@ halt, and changes nothing else.
 | `halted` | The connection is strict, and an earlier request was refused |
 | `usage` | The arguments are wrong |
 | `unknown_command`, `too_long`, `full`, `stopping` | The server then closes the connection |
+
+### Resets
+`home` is a move: it swings along one path, so it may have to wait, or find that path shut. `reset`
+just puts the arm back as it stood when the server started, whatever lies between. A part in the
+gripper stays there. If the other arm's move was waiting and its way is now clear, it starts at that
+moment.
+
+A `reset` never waits, and the zones still apply to the arm as it would stand at home. The first of
+these refusals applies:
+- `refused busy` while the arm is moving or waiting.
+- `refused keep_out zone=NAME near=X,Y` if it would be in a keep-out zone. Remove that zone first.
+- `refused zone_in_use blocked_by=SIDE zone=NAME near=X,Y` if it would be in a shared zone that the
+  other arm is in. Take that arm out of the zone first.
 
 ### Zones
 An arm is *in* a zone if any of it overlaps the zone, where it stands or anywhere along a move that
@@ -141,8 +156,8 @@ waiting; `zone_in_use` if a new keep-out zone would have an arm in it, or a new 
 
 ### Deadlocks
 A deadlock begins when a move is refused with `deadlock`, because the arm that's in its way is
-itself waiting. It lasts until the refused arm starts a move, or the waiting move is dropped. More
-refusals don't restart it, and it goes on if the refused caller leaves.
+itself waiting. It lasts until the refused arm starts a move or is reset, or the waiting move is
+dropped. More refusals don't restart it, and it goes on if the refused caller leaves.
 
 - The waiting arm's status has `cause=deadlock wants=X,Y`, with the target that was last refused.
 - A `wait` for that arm, once it has spent two seconds within one deadlock, gets
@@ -151,17 +166,17 @@ refusals don't restart it, and it goes on if the refused caller leaves.
 - The move goes on waiting. Its caller may `cancel`, or `wait` again.
 
 Any move that the refused arm starts ends a deadlock, even one that makes no room, since the cell
-can't tell a retreat in several moves from a retry. So if its caller shifts a little and tries again
-more often than every two seconds, the other's `wait` never hears of it. To be safe from that, share
-the middle with a zone, or give `wait` a limit.
+can't tell a retreat in several moves from a retry. So does any `reset` that's accepted. If its
+caller does either and tries again more often than every two seconds, the other's `wait` never hears
+of it. To be safe from that, share the middle with a zone, or give `wait` a limit.
 
 ### Halts
 Any refusal halts a strict connection, including `usage` and a refused `wait`. Use one whenever you
 send lines ahead of their replies.
 
-- During a halt, a well-formed `move`, `line`, `home`, `wait`, `pick`, `place`, `add`, `remove`,
-  `zone` or `unzone` at once gets `refused halted after=REASON`, with the reason of the refusal that
-  began it. Other requests are answered as usual, so you can still `cancel`.
+- During a halt, a well-formed `move`, `line`, `home`, `reset`, `wait`, `pick`, `place`, `add`,
+  `remove`, `zone` or `unzone` at once gets `refused halted after=REASON`, with the reason of the
+  refusal that began it. Other requests are answered as usual, so you can still `cancel`.
 - A move that was already accepted carries on, whether it's moving or waiting.
 - `resume` ends the halt, and the connection stays strict.
 - The other caller, and this arm's next caller, aren't halted.
@@ -203,15 +218,20 @@ that are drawn for one pose. Those three are only tested.
   arms waiting. `home` is such a move, to the arm's own home. `cancel`, `pick`, `place`, `add`,
   `remove`, `zone` and `unzone` are accepted exactly when none of the reasons above applies. A
   command that's refused changes neither arm, no part and no zone.
+- **Resets.** A `reset` is accepted exactly when its arm is idle, and its footprint at home touches
+  no keep-out zone, and no shared zone that the other arm is in. The arm is then idle at its home,
+  with the bend `cw`. No part or zone changes, and nor does the other arm, except that its waiting
+  move starts at that moment if it's now clear. No other command makes an arm jump.
 - **Callers.** A connection commands only an arm that it has taken and still has, and an arm that
-  has a caller can't be taken. A command doesn't change the other arm's move or what it holds.
-  Freeing an arm drops its waiting move and starts no other.
+  has a caller can't be taken. A command doesn't change the other arm's move or what it holds,
+  though a `reset` may let that move start. Freeing an arm drops its waiting move and starts no
+  other.
 - **Halts.** Once a strict connection has had a refusal, it gives its arm no command but `cancel`
   until it sends `resume`. That a `wait` is refused too, and that commands run again after `resume`,
   are only tested.
 
-**Checked at run time:** the homes are in reach and don't overlap, no shape is drawn off the grid,
-and the clock never goes back.
+**Checked at run time:** the homes are in reach and don't overlap, a `reset` never finds the other
+arm over its home, no shape is drawn off the grid, and the clock never goes back.
 
 **Only tested:**
 - The angles and the reach. Every whole-millimeter target within 560 mm of a base in x and y is
@@ -221,12 +241,13 @@ and the clock never goes back.
   arm waits for a standing one only if it would come within 13 mm of it.
 - That the arms' bodies keep to the zones, which follows in the same way and is measured with random
   zones. So is that an arm counts as in a zone only if it comes within 13 mm of it.
+- That neither arm can reach the other while that one is at home.
 - That a move takes no longer than it has to, and the speed of a line.
 - Which reason a refusal gives, and which `zone` and `near` a reply has.
 - The protocol: reading requests, wording replies, when `wait` replies, noticing that a caller has
   left and freeing only its arm, callers who act at once, and shutdown. Random commands from three
-  callers, strict or plain, with zones or without, are compared with a plain model, and so are the
-  replies to a `wait` in random deadlocks.
+  callers, strict or plain, with zones and resets or without, are compared with a plain model, and
+  so are the replies to a `wait` in random deadlocks.
 
 ## The code
 Each file in src/ builds on those before it.
