@@ -182,33 +182,36 @@ send lines ahead of their replies.
 - The other caller, and this arm's next caller, aren't halted.
 
 ## What's proved, and what's tested
-The proofs stop at the trigonometry. They take three things as the code works them out: the angles
-for a point, whether a point is in reach, and an arm's *footprint*, which is the squares of the grid
-that are drawn for one pose. Those three are only tested.
+The server keeps track of space on a grid of 5 mm squares. An arm's *footprint* is the squares that
+it covers in one pose, with a margin. The proofs leave two things to the tests:
+- **The geometry:** the angles for a point, whether a point is in reach, which points a `line`
+  passes through, and which squares make up a footprint.
+- **Requests and replies.** The rules below say what the cell does with a command. That each line
+  reaches the cell as the command that you wrote, and that the reply tells you what happened, is
+  only tested.
 
 **Proved:**
 - **Room.** A standing arm reserves exactly its own footprint. A moving one reserves exactly the
   footprints along its path, from start to end. The two arms' reserved areas never overlap. At every
-  moment each arm's joints are so near a pose whose footprint it has reserved that turning them the
-  rest of the way would move it 2.1 mm at most.
+  moment, each arm is within 2.1 mm of a pose whose footprint it has reserved.
 - **Motion.** A path leads without a jump from where the arm stands to the angles for its target,
   and the arm follows it. No joint passes its limit or turns faster than 90° a second. At every
   moment of a straight move, the elbow is bent at least 10° to the side that it started on.
 - **Time.** A move ends when its path does, and no command interrupts it. A waiting move starts at
-  the moment that the other arm arrives clear of it and of its shared zones. The cell is brought up
-  to date before each command, status and list of zones, and no arrival is then overdue.
-- **Waiting.** Both arms are never waiting. An arm takes the first of its planned moves that's clear
-  of what the other has reserved and of the shared zones that the other is in, and waits only while
-  none is. Unless you name a bend, each one that reaches and enters no keep-out zone is planned,
-  starting with the one that the elbow has.
+  the moment that the other arm arrives clear of it and of its shared zones. Each command, status
+  and list of zones sees the arms as they are at that moment.
+- **Waiting.** The arms are never both waiting. An arm waits only while each bend that it may use is
+  blocked, by what the other has reserved or by a shared zone that the other is in. A `move` that
+  names no bend may use either one that reaches and enters no keep-out zone. If both are clear, the
+  elbow keeps the one that it has.
 - **Zones.** No square that an arm has reserved touches a keep-out zone, and no shared zone is
   touched by both arms' squares. Only a `zone` or `unzone` that's accepted changes a zone, and it
-  changes nothing else. If the only shared zone touches every square that both arms can be drawn
-  on, there's never a deadlock. That -240 -480 240 480 does so is only tested.
-- **Deadlocks.** One begins exactly when a move is refused for leaving both arms waiting, has the
-  target last refused, and ends exactly as described above. Each time that a `wait` looks at the
-  cell, it's refused exactly if it has spent two seconds within one deadlock, and did so before its
-  limit. That it looks in time is only tested.
+  changes nothing else. If the only shared zone touches every square that both arms can cover,
+  there's never a deadlock. That -240 -480 240 480 does so is only tested.
+- **Deadlocks.** One begins exactly when a move is refused for leaving both arms waiting, keeps the
+  target that was last refused, and ends exactly as described under Deadlocks. A `wait` is to be
+  refused once it has spent two seconds within one deadlock, if that comes before its limit. That
+  calculation is proved. That the server applies it to your `wait`, and on time, is only tested.
 - **Parts.** Each part is on the table or in exactly one gripper. A gripper holds at most one, and
   parts on the table don't overlap each other or its edge. Only `add`, `remove`, `pick` and `place`
   change a part, and each changes just one. The last two happen only while the arm is idle, and at
@@ -234,8 +237,8 @@ that are drawn for one pose. Those three are only tested.
 arm over its home, no shape is drawn off the grid, and the clock never goes back.
 
 **Only tested:**
-- The angles and the reach. Every whole-millimeter target within 560 mm of a base in x and y is
-  either hit to 0.01 mm or refused for the right reason. A line is followed to 0.1 mm.
+- The angles, the reach and the lines. Every whole-millimeter target within 560 mm of a base in x
+  and y is either hit to 0.01 mm or refused for the right reason. A `line` is straight to 0.1 mm.
 - That a footprint holds the whole arm, even when the arm is 2.1 mm from that pose. With the proofs
   above, this is why the arms never touch. That's also measured under random commands, as is that an
   arm waits for a standing one only if it would come within 13 mm of it.
