@@ -41,3 +41,38 @@ Every case starts on a fresh server, and "goes to" means `move` and `wait`.
    `remove` lines (12.5 MB), all sent before any reply is read, as README.md's examples do, ended
    that way. 100,000 lines all ran. This is the server library's limit on a stalled write, but
    README.md says that "every line still runs", and doesn't mention it.
+
+## 2027-01-07, at 738d326
+**No bug found.** The review above measured where the arms go. This one checked whether the replies
+tell the truth, and how connections begin and end. All of it was tried on the built server:
+- 22,840 random moves and lines among random zones, many at the edges of reach, each judged by
+  separate geometry. That covered the reason for a refusal, the bend, whether a wait or a deadlock
+  was needed, `near`, `zone`, `cause` and `remaining_ms`. For 1,269 it also covered `swept_mm2`, and
+  830 went back along the last move. None disagreed.
+- 6,000 reconnections straight after a close, a `quit`, a bad line or a hang-up in a `wait`. The arm
+  was always free.
+- A last line with no newline (it's dropped, with no reply), a program sent a byte at a time, tabs,
+  CRLF, a byte order mark (`unknown_command`), and an HTTP request.
+- A server that's full of strangers, one that's paused for 15 seconds in mid-move, and one that's
+  killed and restarted on its port. A `wait` and a half-typed line both outlasted 70 silent seconds.
+- 360,000 commands on one connection, in under 4 MB of memory. With 32 large zones and 200 callers
+  asking for a status, a `wait` still heard of a deadlock within 2.2 seconds.
+
+### For the owner to decide
+These are in addition to the six above. Each was seen, and starts on a fresh server.
+
+7. **A shared zone that touches an arm's base shuts the other arm out for good, with no warning.**
+   Left's `zone mid shared -330 -480 240 480` gets `ok`, though that arm can never leave it. Right
+   sends `move 0 0` and `wait`, and hangs. Left's `home` and `reset` don't help, and its `unzone mid`
+   gets `refused busy`. Right's `cancel` is stuck behind its `wait`, so it had to hang up.
+   README.md's advice to end a program outside the zone can't be followed here. Should such a zone
+   be refused?
+8. **An arm that keeps working can shut the other out without limit.** Left sends
+   `zone mid shared -240 -480 240 480`, and goes to 0,200. Right sends `move 0 -200` and `wait`. Left
+   goes to -250,250 and back, over and over. Its gripper leaves the zone each time, but not all of
+   its arm does, so after 12 seconds right hadn't had a turn. NOTES.md allows this.
+9. **Closing the sending side doesn't always end a program at its first `wait`,** as NOTES.md says
+   it does. Send `control left strict`, `home`, `wait`, `add a 0 0`, `move 0 0` and `wait`, and close
+   that side. The first `wait` has nothing to wait for and gets `ok`, so the part is added and the
+   arm goes to 0,0. The program ends at the second. The behavior seems fair, so the note could say
+   "at the first `wait` that has to wait".
