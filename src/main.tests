@@ -1002,6 +1002,49 @@ test "a reset that's refused doesn't end a deadlock" with scenarios {
   })
 }
 
+const top = "zone top shared -400 300 100 400"
+
+// The right arm stands in a shared zone over the left arm's home.
+fn with_left_shut_out(scenario: fn()) {
+  with_both_arms(() => {
+    accept("left", ["move -100 -200", "wait"])
+    accept("right", ["move 200 200", "wait", "move 80 320", "wait"])
+    accept("left", [top])
+    scenario()
+  })
+}
+
+test "both callers hear of a deadlock if a waiting arm keeps the other from a reset"
+    with scenarios {
+  with_left_shut_out(() => {
+    blockage = "blocked_by=right zone=top near=-328,338"
+    expect refusal_of("left", "reset") == "refused zone_in_use {blockage}"
+    expect fields(ask("right", "move -100 -150"), "state cause") == "state=waiting cause=arm"
+    expect refusal_of("left", "reset") == "refused deadlock {blockage}"
+    expect state_of("left") == "state=idle at=-100,-200"
+    expect fields(ask("guest", "status right"), "cause wants") == "cause=deadlock wants=-350,350"
+
+    reply = reply_after(2s, "right", each("wait", "wait 5000"))
+    expect reply.starts_with("refused deadlock blocked_by=left ")
+    expect fields(reply, "wants") == "wants=-350,350"
+
+    accept("right", ["cancel", "move 200 200", "wait"])
+    expect fields(ask("left", "reset"), "state at") == "state=idle at=-350,350"
+  })
+}
+
+test "a reset that's refused with keep_out or busy begins no deadlock" with scenarios {
+  with_left_shut_out(() => {
+    accept("left", ["zone k keep_out -580 200 -540 230"])
+    expect fields(ask("right", "move -100 -150"), "state") == "state=waiting"
+    expect ask("left", "reset").starts_with("refused keep_out zone=k ")
+    expect fields(ask("guest", "status right"), "cause") == "cause=arm"
+
+    expect run_briefly("left", ["line -100 -201", "reset", "wait"])[1] == "refused busy"
+    expect fields(ask("guest", "status right"), "cause") == "cause=arm"
+  })
+}
+
 test "a reset leaves the other arm's started move alone" with scenarios {
   with_both_arms(() => {
     accept("left", ["move -350 -350", "wait"])
