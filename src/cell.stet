@@ -2,13 +2,13 @@
 import ./arm { Arm }
 import ./layout { Point, Side }
 import ./parts { Name, Parts, can_pick, has_room_at, only_changed, was_picked, was_placed }
-import ./plan { Goal }
+import ./plan { Goal, allowed_options }
 import ./refusal { Refusal }
 import ./traffic {
   Deadlock, Traffic, can_add_zone, can_move, can_reset, deadlock_after, has_set_out,
   has_waiting_move, keeps_time, was_reset, was_zoned,
 }
-import ./zones { Zone }
+import ./zones { Zone, keeps_out }
 
 pub type Cell { pub readonly traffic: Traffic, pub readonly parts: Frozen<Parts>, taken: Set<Side> }
   // Only a command changes a part or a zone, and only joining or leaving changes who has an arm.
@@ -118,6 +118,21 @@ spec fn is_valid(cell: Cell, side: Side, command: Command) -> Bool {
   }
 }
 
+// Where a command would take the arm on `side`, if the other arm weren't there.
+spec fn target_if_alone(traffic: Traffic, side: Side, command: Command) -> Point? {
+  arm = traffic.arm(side)
+  if arm.activity is not :idle { return none }
+  home = home_goal(side)
+  (target, can_go) = match command {
+    :move(goal) => (goal.target, allowed_options(arm.stance, goal, traffic.zones) succeeds)
+    :home => (home.target, allowed_options(arm.stance, home, traffic.zones) succeeds)
+    :reset => (home.target, keeps_out(Arm.at_home(side).reserved, traffic.zones))
+    :cancel | :pick | :place | :add(..) | :remove(_) | :zone(..) | :unzone(_) => return none
+  }
+
+  if can_go { target } else { none }
+}
+
 // All that a command does to the arms, the parts and the zones.
 spec fn was_obeyed(before: Cell, after: Cell, side: Side, command: Command) -> Bool {
   arm = after.traffic.arm(side)
@@ -160,6 +175,14 @@ pub fn Cell.obey(edit self, side: Side, command: Command) {
     :reset => if succeeds { none } else { old @traffic.deadlock }
     :cancel => deadlock_after_withdrawal(old @traffic, side)
     :pick | :place | :add(..) | :remove(_) | :zone(..) | :unzone(_) => old @traffic.deadlock
+  }
+
+  // An arm is never kept from going somewhere by one that's waiting for it, unless its caller is
+  // told of a deadlock, and the other caller can find it.
+  claim if fails
+      and (old @traffic).arm(side.other()).activity is :waiting(..)
+      and target_if_alone(old @traffic, side, command) is some(target) {
+    (fails Refusal.deadlock(..)) and @traffic.deadlock_of(side.other())?.wants == target
   }
 
   // A refusal never starts or drops a move, and never changes a part.

@@ -1333,21 +1333,20 @@ test "with resets among zones and parts, the server agrees with the plain model"
 
 // What the caller of the arm that's in the way may do. The points are for the right arm.
 type Step =
-  | insist(command: Text, x: Int, y: Int)  // This move is refused with `deadlock`.
-  | stir  // This move starts, but it's to where the arm already stands.
+  | insist(command: Text, x: Int, y: Int)  // This is refused with `deadlock`.
+  | stir(x: Int, y: Int)  // This move starts, but it's to where the arm already stands.
   | overreach
   | cancel
   | reconnect
 
-const step_choices: List<Step> = [
-  :insist("move", -60, 100),
-  :insist("move", -70, 110),
-  :insist("line", -60, 100),
-  :stir,
-  :overreach,
-  :cancel,
-  :reconnect,
-]
+// Where the right arm stands while the left one waits for it, and what its caller may then do.
+type Standoff {
+  place: (Int, Int),
+  way_in: List<(Int, Int)>,  // where the left arm goes first
+  wanted: (Int, Int),        // where it then waits to go
+  has_zone: Bool,            // whether a shared zone covers the right arm's home
+  choices: List<Step>,
+}
 
 const step_ms = 600  // Two seconds isn't a whole number of steps, so a step never races a reply.
 const last_ms = 9000
@@ -1357,10 +1356,25 @@ fn words_for(side: Str, x: Int, y: Int) -> Text {
   if side == "right" { "{x} {y}" } else { "{-x} {-y}" }
 }
 
+fn line_for(side: Str, command: Str, x: Int, y: Int) -> Text {
+  if command is "home" | "reset" { command } else { "{command} {words_for(side, x, y)}" }
+}
+
+fn Standoff.set_up(self, side: Str, waiter: Str) {
+  accept(side, [line_for(side, "move", @place.0, @place.1), "wait"])
+  for (x, y) in @way_in { accept(waiter, [line_for(side, "move", x, y), "wait"]) }
+  if @has_zone {
+    accept(side, [if side == "left" { top } else { "zone low shared -100 -400 400 -300" }])
+  }
+
+  expect fields(ask(waiter, line_for(side, "move", @wanted.0, @wanted.1)), "state cause")
+    == "state=waiting cause=arm"
+}
+
 fn take_step(side: Str, step: Step) {
   (line, start) = match step {
-    :insist(command, x, y) => ("{command} {words_for(side, x, y)}", "refused deadlock ")
-    :stir => ("move {words_for(side, 60, -100)}", "ok arm={side} state=moving ")
+    :insist(command, x, y) => (line_for(side, command, x, y), "refused deadlock ")
+    :stir(x, y) => (line_for(side, "move", x, y), "ok arm={side} state=moving ")
     :overreach => ("move {words_for(side, -900, 0)}", "refused too_far ")
     :cancel => ("cancel", "ok arm={side} state=idle ")
     :reconnect => {
@@ -1380,7 +1394,7 @@ fn model_wait(side: Str, steps: [Step], start_ms: Int, limit_ms: Int?) -> (Int, 
   for now in 0..last_ms {
     if now % step_ms == 0 and steps.get(now / step_ms) is some(step) {
       if step is :insist(_, x, y) { wants = "wants={words_for(side, x, y).replace(" ", ",")}" }
-      if step is :stir { wants = none }
+      if step is :stir(..) { wants = none }
     }
 
     if limit_ms == now - start_ms {
@@ -1398,22 +1412,18 @@ fn model_wait(side: Str, steps: [Step], start_ms: Int, limit_ms: Int?) -> (Int, 
   none
 }
 
-test "whatever the other caller does, a wait hears of each deadlock that lasts" (seed: Int)
-    with scenarios {
+fn compare_wait_with_model(seed: Int, standoff: Standoff) {
   var rng = random.new(seed)
   (waiter, other) = if rng.below(2) == 0 { ("left", "right") } else { ("right", "left") }
-  steps = List.filled_by(10, _ => copy step_choices[rng.below(step_choices.size)])
+  choices = standoff.choices + [:overreach, :cancel, :reconnect]
+  steps = List.filled_by(10, _ => copy choices[rng.below(choices.size)])
   start_ms = rng.below(6) * step_ms + step_ms / 2
   limits: List<Int?> = [none, none, 0, 1000, 2000, 2001, 3000, 5000]
   limit_ms = limits[rng.below(limits.size)]
   line = if limit_ms is some(ms) { "wait {ms}\n" } else { "wait\n" }
 
-  with_left_waiting(() => {
-    if waiter == "right" {
-      _ = ask("left", "cancel")
-      expect fields(ask("right", "move -60 100"), "state cause") == "state=waiting cause=arm"
-    }
-
+  with_both_arms(() => {
+    standoff.set_up(other, waiter)
     zero = Clock.monotonic()
     (_, (reply, heard_ms)) = tasks.all(
       () => {
@@ -1435,5 +1445,37 @@ test "whatever the other caller does, a wait hears of each deadlock that lasts" 
     } else {
       expect reply == ""
     }
+  })
+}
+
+test "whatever the other caller does, a wait hears of each deadlock that lasts" (seed: Int)
+    with scenarios {
+  compare_wait_with_model(seed, Standoff {
+    place: (60, -100),
+    way_in: [(-60, 100)],
+    wanted: (60, -100),
+    has_zone: false,
+    choices: [
+      :insist("move", -60, 100),
+      :insist("move", -70, 110),
+      :insist("line", -60, 100),
+      :stir(60, -100),
+    ],
+  })
+}
+
+test "a wait hears of each deadlock that lasts while its arm keeps the other from home" (seed: Int)
+    with scenarios {
+  compare_wait_with_model(seed, Standoff {
+    place: (100, 200),
+    way_in: [(-200, -200), (-80, -320)],
+    wanted: (100, 150),
+    has_zone: true,
+    choices: [
+      :insist("reset", 350, -350),
+      :insist("home", 350, -350),
+      :insist("move", 300, -350),
+      :stir(100, 200),
+    ],
   })
 }
