@@ -1,12 +1,5 @@
 # Notes
 
-## Open questions
-- What should `reset` do when a zone covers the home itself? The ticket names no refusal for that,
-  but putting the arm there would break rule 10, so the rule wins. If the arm at home would be in a
-  keep-out zone, `reset` gets `refused keep_out`. If it would be in a shared zone that the other arm
-  is in, it gets `refused zone_in_use`. Removing the zone or waiting for it would each break a "must
-  hold" of the ticket.
-
 ## Rules that must always hold
 1. The arms never touch. A move starts only when its swept area is clear of the other arm and its
    reserved path.
@@ -35,8 +28,8 @@
 - A `near` that comes with a `zone` is a point of that zone that the move would sweep. It needn't be
   the first one that the arm would touch. For a `reset`, it's one that the arm would cover at home.
 - If only one bend reaches a target, and it would enter a keep-out zone, the refusal is `keep_out`.
-- A `reset` that's refused neither begins nor ends a deadlock, even if the arm that keeps it from
-  its home is itself waiting.
+- A zone over the home refuses a `reset` even if the gripper is already there, and only the bend
+  would change.
 - Names are in ASCII order, so the zone `Z` comes before `a`.
 - A move may wait without limit, even if the arm that's in its way has no caller.
 - Once its way is clear, a waiting move starts before any later move of the other arm. Until then,

@@ -100,11 +100,11 @@ halt, and changes nothing else.
 
 | Reason | Meaning |
 |-|-|
-| `deadlock` | Each arm is in the other's way. If your move is refused, move out of the other's way. If your `wait` is, `cancel` and back off |
+| `deadlock` | Each arm is in the other's way. If your move or `reset` is refused, move out of the other's way. If your `wait` is, `cancel` and back off |
 | `too_far`, `too_close`, `shoulder_limit` | The target, or the point `near` on the line, can't be reached |
 | `elbow_flip` | The line's target can be reached only with the other bend |
 | `keep_out` | The move or `reset` would take the arm into that `zone`, at `near` |
-| `zone_in_use` | For `reset`, the arm's home is in that shared `zone`, and so is the other arm |
+| `zone_in_use` | For `reset`, the arm's home is in that shared `zone`, and so is the other arm, which isn't waiting |
 | `busy` | The arm is moving or waiting. For `zone` and `unzone`, either arm is waiting |
 | `arm_taken`, `has_arm`, `no_arm` | An arm has one caller, and a caller has one arm |
 | `nothing_to_pick`, `gripper_full`, `gripper_empty`, `occupied`, `off_table` | The part can't be picked or put there |
@@ -125,7 +125,8 @@ these refusals applies:
 - `refused busy` while the arm is moving or waiting.
 - `refused keep_out zone=NAME near=X,Y` if it would be in a keep-out zone. Remove that zone first.
 - `refused zone_in_use blocked_by=SIDE zone=NAME near=X,Y` if it would be in a shared zone that the
-  other arm is in. Take that arm out of the zone first.
+  other arm is in, and that arm is standing or moving. Take it out of the zone first.
+- `refused deadlock`, with the same fields, if that arm is waiting. See Deadlocks.
 
 ### Zones
 An arm is *in* a zone if any of it overlaps the zone, where it stands or anywhere along a move that
@@ -155,11 +156,12 @@ applies: `name_taken` or `no_zone`; `too_many_zones` beyond 32; `busy` while eit
 waiting; `zone_in_use` if a new keep-out zone would have an arm in it, or a new shared zone both.
 
 ### Deadlocks
-A deadlock begins when a move is refused with `deadlock`, because the arm that's in its way is
-itself waiting. It lasts until the refused arm starts a move or is reset, or the waiting move is
-dropped. More refusals don't restart it, and it goes on if the refused caller leaves.
+A deadlock begins when a move or `reset` is refused with `deadlock`, because the arm that's in its
+way is itself waiting. It lasts until the refused arm starts a move or is reset, or the waiting move
+is dropped. More refusals don't restart it, and it goes on if the refused caller leaves.
 
 - The waiting arm's status has `cause=deadlock wants=X,Y`, with the target that was last refused.
+  For a `reset`, that's the arm's home.
 - A `wait` for that arm, once it has spent two seconds within one deadlock, gets
   `refused deadlock blocked_by=SIDE near=X,Y wants=X,Y`. So the other arm has time to step aside. A
   `wait` whose limit comes no later gets the status, as usual.
@@ -208,10 +210,11 @@ it covers in one pose, with a margin. The proofs leave two things to the tests:
   touched by both arms' squares. Only a `zone` or `unzone` that's accepted changes a zone, and it
   changes nothing else. If the only shared zone touches every square that both arms can cover,
   there's never a deadlock. That -240 -480 240 480 does so is only tested.
-- **Deadlocks.** One begins exactly when a move is refused for leaving both arms waiting, keeps the
-  target that was last refused, and ends exactly as described under Deadlocks. A `wait` is to be
-  refused once it has spent two seconds within one deadlock, if that comes before its limit. That
-  calculation is proved. That the server applies it to your `wait`, and on time, is only tested.
+- **Deadlocks.** One begins exactly when a move or `reset` is refused only because of an arm that's
+  waiting, and the reason is then `deadlock`. It keeps the target that was last refused, and ends
+  exactly as described under Deadlocks. A `wait` is to be refused once it has spent two seconds
+  within one deadlock, if that comes before its limit. That calculation is proved. That the server
+  applies it to your `wait`, and on time, is only tested.
 - **Parts.** Each part is on the table or in exactly one gripper. A gripper holds at most one, and
   parts on the table don't overlap each other or its edge. Only `add`, `remove`, `pick` and `place`
   change a part, and each changes just one. The last two happen only while the arm is idle, and at
@@ -246,7 +249,7 @@ arm over its home, no shape is drawn off the grid, and the clock never goes back
   zones. So is that an arm counts as in a zone only if it comes within 13 mm of it.
 - That neither arm can reach the other while that one is at home.
 - That a move takes no longer than it has to, and the speed of a line.
-- Which reason a refusal gives, and which `zone` and `near` a reply has.
+- Which reason a refusal gives, apart from a deadlock, and which `zone` and `near` a reply has.
 - The protocol: reading requests, wording replies, when `wait` replies, noticing that a caller has
   left and freeing only its arm, callers who act at once, and shutdown. Random commands from three
   callers, strict or plain, with zones and resets or without, are compared with a plain model, and

@@ -5,8 +5,8 @@ import ./parts { Name, Parts, can_pick, has_room_at, only_changed, was_picked, w
 import ./plan { Goal, allowed_options }
 import ./refusal { Refusal }
 import ./traffic {
-  Deadlock, Traffic, can_add_zone, can_move, can_reset, deadlock_after, has_set_out,
-  has_waiting_move, keeps_time, was_reset, was_zoned,
+  Deadlock, Traffic, can_add_zone, can_move, can_reset, deadlock_after, deadlock_after_reset,
+  has_set_out, has_waiting_move, keeps_time, was_reset, was_zoned,
 }
 import ./zones { Zone, keeps_out }
 
@@ -172,7 +172,7 @@ pub fn Cell.obey(edit self, side: Side, command: Command) {
   claim @traffic.deadlock == match command {
     :move(goal) => deadlock_after(old @traffic, side, goal)
     :home => deadlock_after(old @traffic, side, home_goal(side))
-    :reset => if succeeds { none } else { old @traffic.deadlock }
+    :reset => deadlock_after_reset(old @traffic, side)
     :cancel => deadlock_after_withdrawal(old @traffic, side)
     :pick | :place | :add(..) | :remove(_) | :zone(..) | :unzone(_) => old @traffic.deadlock
   }

@@ -969,12 +969,17 @@ test "a reset is refused while the other arm is in a shared zone that covers the
     with scenarios {
   with_both_arms(() => {
     accept("left", ["move -350 -350", "wait"])
-    accept("right", ["move 300 350", "wait", back, front, "home"])
+    accept("right", ["move 300 350", "wait", back, front])
     expect ask("left", "reset")
       == "refused zone_in_use blocked_by=right zone=back near=-358,353 -- this arm's home is in"
         + " that zone, so the right arm has to leave it first"
+    expect fields(ask("right", "home"), "state cause") == "state=waiting cause=zone"
+    expect ask("left", "reset")
+      == "refused deadlock blocked_by=right zone=back near=-358,353 -- the right arm is in the way,"
+        + " and is itself waiting for this arm so that it can go to 350,-350, so move out of its"
+        + " way first"
     expect state_of("left") == "state=idle at=-350,-350"
-    expect fields(ask("guest", "status right"), "state cause") == "state=waiting cause=zone"
+    expect fields(ask("guest", "status right"), "state cause") == "state=waiting cause=deadlock"
 
     accept("left", ["line -350 -250", "wait"])
     accept("right", ["wait"])

@@ -20,7 +20,7 @@ pub type Refusal =
   | deadlock(other: Side, blockage: Blockage, wanted: Point)
   // The same, as the caller that's waiting hears it. The other arm was refused a move to `wanted`.
   | wait_deadlocked(other: Side, blockage: Blockage, wanted: Point)
-  // A reset would put the arm in a shared zone that the other arm is in.
+  // A reset would put the arm in a shared zone that the other arm is standing or moving in.
   | home_in_use(other: Side, blockage: Blockage)
   | nothing_to_pick
   | no_part

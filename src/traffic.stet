@@ -14,7 +14,7 @@ import ./sweep {
 }
 import ./zones { Zone, Zones, is_clear, is_respected, keeps_out, share_no_zone, was_set }
 
-// The arm on `waiter` is waiting for the other, whose move to `wants` was refused because of that.
+// The arm on `waiter` is waiting for the other, and keeps that one from going to `wants`.
 pub data Deadlock { waiter: Side, since: MonotonicTime, wants: Point }
 
 pub type Traffic {
@@ -70,6 +70,11 @@ pub fn Traffic.blockage(self, side: Side) -> Blockage {
 // Returns the deadlock in which the arm on `side` is the one that's waiting.
 pub fn Traffic.deadlock_of(self, side: Side) -> Deadlock? {
   if @deadlock?.waiter == side { @deadlock } else { none }
+}
+
+// Returns the deadlock that begins or goes on when the arm on `side` is kept from going to `wants`.
+fn Traffic.next_deadlock(self, side: Side, wants: Point) -> Deadlock {
+  Deadlock { waiter: side.other(), since: @deadlock?.since else @now, wants }
 }
 
 // The arms never touch, at any time that the cell has been brought up to.
@@ -180,6 +185,12 @@ pub spec fn has_set_out(
     }
 }
 
+// The deadlock once an arm that's waiting has kept the one on `side` from going to `wants`.
+spec fn deadlock_over(before: Traffic, side: Side, wants: Point) -> Deadlock {
+  since = if before.deadlock is some(earlier) { earlier.since } else { before.now }
+  Deadlock { waiter: side.other(), since, wants }
+}
+
 // The deadlock after the arm on `side` has asked for a move. One begins with a move that's refused
 // only because both arms would be left waiting, and ends if the refused arm starts a move.
 pub spec fn deadlock_after(before: Traffic, side: Side, goal: Goal) -> Deadlock? {
@@ -189,8 +200,7 @@ pub spec fn deadlock_after(before: Traffic, side: Side, goal: Goal) -> Deadlock?
     return before.deadlock
   }
 
-  since = if before.deadlock is some(earlier) { earlier.since } else { before.now }
-  Deadlock { waiter: side.other(), since, wants: goal.target }
+  deadlock_over(before, side, goal.target)
 }
 
 // Whether the only shared zone, under one name or several, covers all that both arms can reach.
@@ -211,9 +221,12 @@ proof fn waiter_blocks_nothing(traffic: Traffic, side: Side) {
   claim if shares_the_middle(traffic.zones)
       and arm.activity is :idle
       and other.activity is :waiting(..) {
-    every move: Move {
-      if move.path.from.side == side { is_clear(move.swept, other.reserved, traffic.zones) }
-    }
+    (every _, zone in traffic.zones.named {
+      if zone.kind is :shared { not enters(other.reserved, zone.bounds) }
+    })
+      and every move: Move {
+        if move.path.from.side == side { is_clear(move.swept, other.reserved, traffic.zones) }
+      }
   }
 
   if shares_the_middle(traffic.zones)
@@ -260,12 +273,7 @@ pub fn Traffic.request(edit self, side: Side, goal: Goal) {
   arm.start_if_clear(other.reserved, @zones, @now)
   if arm.blockage(other.reserved, @zones) is some(blockage)
       and other.activity is :waiting(wanted, _) {
-    @deadlock = Deadlock {
-      waiter: side.other(),
-      since: @deadlock?.since else @now,
-      wants: goal.target,
-    }
-
+    @deadlock = @next_deadlock(side, goal.target)
     fail Refusal.deadlock(side.other(), blockage, wanted.target)
   }
 
@@ -301,23 +309,40 @@ pub spec fn was_reset(before: Traffic, after: Traffic, side: Side) -> Bool {
   }
 }
 
+// The deadlock after the arm on `side` has asked for a reset, which counts as a move to its home.
+pub spec fn deadlock_after_reset(before: Traffic, side: Side) -> Deadlock? {
+  if can_reset(before, side) { return none }
+  if before.arm(side).activity is :idle
+      and keeps_out(Arm.at_home(side).reserved, before.zones)
+      and before.arm(side.other()).activity is :waiting(..) {
+    return deadlock_over(before, side, side.home)
+  }
+
+  before.deadlock
+}
+
 // Puts an arm at its home at once. It can't wait, so it's refused if a zone keeps it from there.
 pub fn Traffic.reset(edit self, side: Side) {
   claim succeeds == can_reset(old self, side)
   claim @now == old @now and identical(@zones, old @zones)
   claim if succeeds {
-    was_reset(old self, self, side) and @deadlock is none
+    was_reset(old self, self, side)
   } else {
-    identical(self, old self)
+    identical(@left, old @left) and identical(@right, old @right)
   }
 
+  claim @deadlock == deadlock_after_reset(old self, side)
+
+  proof waiter_blocks_nothing(self, side)
   if @arm(side).activity is not :idle { fail Refusal.busy }
   arm = Arm.at_home(side)
   var other = copy @arm(side.other())
   if @zones.keep_out_met(arm.reserved) is some(met) { fail Refusal.keep_out(met.zone, met.near) }
   if @zones.blockage(arm.reserved, other.reserved) is some(blockage) {
     if blockage.zone is none { panic("an arm has reached the other's home") }
-    fail Refusal.home_in_use(side.other(), blockage)
+    :waiting(wanted, _) = other.activity else fail Refusal.home_in_use(side.other(), blockage)
+    @deadlock = @next_deadlock(side, side.home)
+    fail Refusal.deadlock(side.other(), blockage, wanted.target)
   }
 
   other.start_if_clear(arm.reserved, @zones, @now)
