@@ -1050,6 +1050,57 @@ test "a reset that's refused with keep_out or busy begins no deadlock" with scen
   })
 }
 
+// The right arm waits for a zone that the left arm is in, at its home.
+fn wait_for_the_top() {
+  accept("left", [top])
+  accept("right", ["move 100 -100", "wait"])
+  expect fields(ask("right", "move 80 320"), "state cause") == "state=waiting cause=zone"
+}
+
+test "an arm that's already at home can't hide a deadlock with reset or home" with scenarios {
+  with_both_arms(() => {
+    wait_for_the_top()
+    expect ask("right", "wait") == ""
+    due = Clock.monotonic() + 2s
+    expect ask("left", "move 100 -100").starts_with("refused deadlock ")
+    wait(1s)
+    accept("left", ["reset", "home", "wait"])
+    expect fields(ask("guest", "status right"), "cause wants") == "cause=deadlock wants=100,-100"
+
+    expect listen("right", due - 20ms - Clock.monotonic()) == ""
+    reply = listen("right", 40ms)
+    expect reply.starts_with("refused deadlock blocked_by=left zone=top ")
+    expect fields(reply, "wants") == "wants=100,-100"
+  })
+}
+
+test "a move to where the arm stands doesn't end a deadlock, but one of a millimeter does"
+    with scenarios {
+  with_left_waiting(() => {
+    expect ask("right", "move -60 100").starts_with("refused deadlock ")
+    for line in ["move 60 -100", "move 60 -100 cw", "line 60 -100"] {
+      replies = run_program("right", [line, "status left", "wait", "status left"])
+      expect fields(replies[0], "state to remaining_ms") == "state=moving to=60,-100 remaining_ms=0"
+      expect fields(replies[1], "cause wants") == "cause=deadlock wants=-60,100"
+      expect fields(replies[2], "state at") == "state=idle at=60,-100"
+      expect replies[3] == replies[1]
+    }
+
+    accept("right", ["move 61 -100", "wait"])
+    expect fields(ask("guest", "status left"), "state cause") == "state=waiting cause=arm"
+  })
+}
+
+test "a reset that only changes the bend ends a deadlock" with scenarios {
+  with_both_arms(() => {
+    accept("left", [top, "move -350 350 ccw", "wait"])
+    wait_for_the_top()
+    expect ask("left", "move 100 -100").starts_with("refused deadlock ")
+    expect fields(ask("left", "reset"), "elbow") == "elbow=-101.537"
+    expect fields(ask("guest", "status right"), "state cause") == "state=waiting cause=zone"
+  })
+}
+
 test "a reset leaves the other arm's started move alone" with scenarios {
   with_both_arms(() => {
     accept("left", ["move -350 -350", "wait"])
