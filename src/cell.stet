@@ -18,6 +18,9 @@ pub type Cell { pub readonly traffic: Traffic, pub readonly parts: Frozen<Parts>
   claim every method except [obey, leave] { @traffic.deadlock == old @traffic.deadlock }
   claim every method except [advance] { @traffic.now == old @traffic.now }
 
+  // No caller can hide a deadlock, or put off the news of it, while the arms stay as they are.
+  claim every method { keeps_deadlock(old @traffic, @traffic) }
+
   // Only time or a reset moves an arm. `obey` has its own claim for this.
   claim every method except [advance, obey] {
     stays_put(old @traffic.left, @traffic.left, @traffic.now)
@@ -28,6 +31,18 @@ pub type Cell { pub readonly traffic: Traffic, pub readonly parts: Frozen<Parts>
 spec fn stays_put(before: Arm, after: Arm, now: MonotonicTime) -> Bool {
   if before.activity is :moving(..) { return after == before }
   after.stance == before.stance and if after.activity is :moving(_, _, since) { since == now }
+}
+
+// A deadlock goes on, timed from the same moment, unless its waiting move is gone or the other arm
+// has stirred.
+spec fn keeps_deadlock(before: Traffic, after: Traffic) -> Bool {
+  earlier = before.deadlock else return true
+  refused = after.arm(earlier.waiter.other())
+  end = if refused.activity is :moving(_, move, _) { move.path.to } else { refused.stance }
+  if after.arm(earlier.waiter).activity is :waiting(..)
+      and end == before.arm(earlier.waiter.other()).stance {
+    after.deadlock_of(earlier.waiter)?.since == earlier.since
+  }
 }
 
 pub fn Cell.new(now: MonotonicTime) -> Cell {

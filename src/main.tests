@@ -1390,7 +1390,7 @@ test "with resets among zones and parts, the server agrees with the plain model"
 // What the caller of the arm that's in the way may do. The points are for the right arm.
 type Step =
   | insist(command: Text, x: Int, y: Int)  // This is refused with `deadlock`.
-  | stir(x: Int, y: Int)  // This move starts, but it's to where the arm already stands.
+  | go(command: Text, x: Int, y: Int)      // This is accepted, but makes no room.
   | overreach
   | cancel
   | reconnect
@@ -1401,6 +1401,7 @@ type Standoff {
   way_in: List<(Int, Int)>,  // where the left arm goes first
   wanted: (Int, Int),        // where it then waits to go
   has_zone: Bool,            // whether a shared zone covers the right arm's home
+  cause: Text = "arm",       // why the left arm waits, outside a deadlock
   choices: List<Step>,
 }
 
@@ -1424,13 +1425,14 @@ fn Standoff.set_up(self, side: Str, waiter: Str) {
   }
 
   expect fields(ask(waiter, line_for(side, "move", @wanted.0, @wanted.1)), "state cause")
-    == "state=waiting cause=arm"
+    == "state=waiting cause={@cause}"
 }
 
 fn take_step(side: Str, step: Step) {
   (line, start) = match step {
     :insist(command, x, y) => (line_for(side, command, x, y), "refused deadlock ")
-    :stir(x, y) => (line_for(side, "move", x, y), "ok arm={side} state=moving ")
+    :go("reset", _, _) => ("reset", "ok arm={side} state=idle ")
+    :go(command, x, y) => (line_for(side, command, x, y), "ok arm={side} state=moving ")
     :overreach => ("move {words_for(side, -900, 0)}", "refused too_far ")
     :cancel => ("cancel", "ok arm={side} state=idle ")
     :reconnect => {
@@ -1445,16 +1447,22 @@ fn take_step(side: Str, step: Step) {
 
 // A plain model of a `wait` that's sent at `start_ms`, while the arm on `side` takes these steps.
 // Returns when the reply is due and words that it has, or none if the wait goes on.
-fn model_wait(side: Str, steps: [Step], start_ms: Int, limit_ms: Int?) -> (Int, List<Text>)? {
-  var wants: Text? = none, spent_ms = 0
+fn Standoff.model_wait(
+  self,
+  side: Str,
+  steps: [Step],
+  start_ms: Int,
+  limit_ms: Int?,
+) -> (Int, List<Text>)? {
+  var wants: Text? = none, spent_ms = 0, place = @place
   for now in 0..last_ms {
     if now % step_ms == 0 and steps.get(now / step_ms) is some(step) {
       if step is :insist(_, x, y) { wants = "wants={words_for(side, x, y).replace(" ", ",")}" }
-      if step is :stir(..) { wants = none }
+      if step is :go(_, x, y) and (x, y) != place { (place, wants) = ((x, y), none) }
     }
 
     if limit_ms == now - start_ms {
-      words = wants else return (now, ["ok", "state=waiting", "cause=arm"])
+      words = wants else return (now, ["ok", "state=waiting", "cause={@cause}"])
       return (now, ["ok", "state=waiting", "cause=deadlock", words])
     }
 
@@ -1495,7 +1503,7 @@ fn compare_wait_with_model(seed: Int, standoff: Standoff) {
       },
     )
 
-    if model_wait(other, steps, start_ms, limit_ms) is some((due_ms, words)) {
+    if standoff.model_wait(other, steps, start_ms, limit_ms) is some((due_ms, words)) {
       expect words.filter(word => not reply.words().has(word)) == []
       expect due_ms <= heard_ms <= due_ms + 20  // The simulated network takes a few milliseconds.
     } else {
@@ -1515,7 +1523,9 @@ test "whatever the other caller does, a wait hears of each deadlock that lasts" 
       :insist("move", -60, 100),
       :insist("move", -70, 110),
       :insist("line", -60, 100),
-      :stir(60, -100),
+      :go("move", 60, -100),
+      :go("line", 60, -100),
+      :go("move", 61, -100),
     ],
   })
 }
@@ -1531,7 +1541,28 @@ test "a wait hears of each deadlock that lasts while its arm keeps the other fro
       :insist("reset", 350, -350),
       :insist("home", 350, -350),
       :insist("move", 300, -350),
-      :stir(100, 200),
+      :go("move", 100, 200),
+      :go("line", 100, 201),
+    ],
+  })
+}
+
+test "a wait hears of each deadlock that lasts while the other caller resets and retries" (
+  seed: Int,
+) with scenarios {
+  compare_wait_with_model(seed, Standoff {
+    place: (350, -350),
+    way_in: [(-100, 100)],
+    wanted: (-80, -320),
+    has_zone: true,
+    cause: "zone",
+    choices: [
+      :insist("move", -100, 100),
+      :insist("move", -90, 90),
+      :go("reset", 350, -350),
+      :go("home", 350, -350),
+      :go("move", 350, -350),
+      :go("line", 350, -349),
     ],
   })
 }
