@@ -19,6 +19,8 @@
     never a deadlock.
 12. After a `reset` that's accepted, my arm is idle at its home, with the bend `cw`.
 13. A `reset` changes no part and no zone, and never drops or interrupts the other arm's move.
+14. If my move or `reset` is refused because of an arm that's waiting for mine, and neither arm then
+    stirs nor drops its move, both callers hear of the deadlock.
 
 ## Other rules
 - Arms that would pass within about 12 mm of each other may count as overlapping.

@@ -157,8 +157,8 @@ waiting; `zone_in_use` if a new keep-out zone would have an arm in it, or a new 
 
 ### Deadlocks
 A deadlock begins when a move or `reset` is refused with `deadlock`, because the arm that's in its
-way is itself waiting. It lasts until the refused arm starts a move or is reset, or the waiting move
-is dropped. More refusals don't restart it, and it goes on if the refused caller leaves.
+way is itself waiting. It lasts until the refused arm stirs, or the waiting move is dropped. More
+refusals don't restart it, and it goes on if the refused caller leaves.
 
 - The waiting arm's status has `cause=deadlock wants=X,Y`, with the target that was last refused.
   For a `reset`, that's the arm's home.
@@ -167,10 +167,15 @@ is dropped. More refusals don't restart it, and it goes on if the refused caller
   `wait` whose limit comes no later gets the status, as usual.
 - The move goes on waiting. Its caller may `cancel`, or `wait` again.
 
-Any move that the refused arm starts ends a deadlock, even one that makes no room, since the cell
-can't tell a retreat in several moves from a retry. So does any `reset` that's accepted. If its
-caller does either and tries again more often than every two seconds, the other's `wait` never hears
-of it. To be safe from that, share the middle with a zone, or give `wait` a limit.
+A `reset`, `home`, `move` or `line` that ends where the arm already stands, with the bend that it
+already has, is accepted as usual but doesn't stir the arm. The deadlock, its two seconds and its
+`wants` all stay as they were.
+
+Any other move that the refused arm starts ends a deadlock, however small it is and even if it makes
+no room, since the cell can't tell a retreat in several moves from a retry. So does any other
+`reset` that's accepted. If its caller does either and tries again more often than every two
+seconds, the other's `wait` never hears of it. To be safe from that, share the middle with a zone,
+or give `wait` a limit.
 
 ### Halts
 Any refusal halts a strict connection, including `usage` and a refused `wait`. Use one whenever you

@@ -58,6 +58,11 @@ pub fn Arm.goal(self) -> Goal? {
   }
 }
 
+// Returns how the arm will stand once any move that it has started is over.
+pub fn Arm.end_stance(self) -> Stance {
+  if @activity is :moving(_, move, _) { move.path.to } else { @stance }
+}
+
 pub fn Arm.arrival(self) -> MonotonicTime? {
   claim match @activity {
     :moving(_, move, since) => result == since + move.path.duration()

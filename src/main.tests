@@ -990,6 +990,7 @@ test "a reset is refused while the other arm is in a shared zone that covers the
 test "a reset ends a deadlock even if it makes no room, and the other arm goes on waiting"
     with scenarios {
   with_both_arms(() => {
+    accept("left", ["move -350 349", "wait"])
     accept("right", [back, front, "move 300 350"])
     expect ask("left", "move -300 -350").starts_with("refused deadlock ")
     accept("left", ["reset"])

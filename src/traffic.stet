@@ -37,10 +37,18 @@ pub type Traffic {
   // Nobody is told of a deadlock that's over.
   claim if @deadlock is some(deadlock) {
     deadlock.since <= @now and match deadlock.waiter {
-      :left => @left.activity is :waiting(..) and @right.activity is :idle
-      :right => @right.activity is :waiting(..) and @left.activity is :idle
+      :left => is_held_up(@left, @right, @zones)
+      :right => is_held_up(@right, @left, @zones)
     }
   }
+
+// Whether one arm is waiting for the other, which is staying where it is.
+spec fn is_held_up(waiter: Arm, other: Arm, zones: Zones) -> Bool {
+  waiter.activity is :waiting(..)
+    and if other.activity is :moving(_, move, _) {
+      move.path.to == other.stance and waits_only_for(waiter, move.at_end, zones)
+    }
+}
 
 // A move has begun by now, and its arrival isn't overdue.
 spec fn is_on_time(arm: Arm, now: MonotonicTime) -> Bool {
@@ -185,6 +193,14 @@ pub spec fn has_set_out(
     }
 }
 
+// Whether the move would end where the arm already stands, with the bend that it already has.
+spec fn goes_nowhere(arm: Arm, other: Arm, zones: Zones, goal: Goal) -> Bool {
+  allowed_options(arm.stance, goal, zones) returns options
+    and first_clear(options, other.reserved, zones) is some(move)
+    and move.path.to.point == arm.stance.point
+    and move.path.to.bend == arm.stance.bend
+}
+
 // The deadlock once an arm that's waiting has kept the one on `side` from going to `wants`.
 spec fn deadlock_over(before: Traffic, side: Side, wants: Point) -> Deadlock {
   since = if before.deadlock is some(earlier) { earlier.since } else { before.now }
@@ -192,14 +208,18 @@ spec fn deadlock_over(before: Traffic, side: Side, wants: Point) -> Deadlock {
 }
 
 // The deadlock after the arm on `side` has asked for a move. One begins with a move that's refused
-// only because both arms would be left waiting, and ends if the refused arm starts a move.
+// only because both arms would be left waiting, and ends if the refused arm sets off for another
+// place or bend.
 pub spec fn deadlock_after(before: Traffic, side: Side, goal: Goal) -> Deadlock? {
   arm = before.arm(side)
-  if can_move(arm, before.arm(side.other()), before.zones, goal) { return none }
-  if arm.activity is not :idle or allowed_options(arm.stance, goal, before.zones) fails {
+  other = before.arm(side.other())
+  if arm.activity is not :idle
+      or (allowed_options(arm.stance, goal, before.zones) fails)
+      or goes_nowhere(arm, other, before.zones, goal) {
     return before.deadlock
   }
 
+  if can_move(arm, other, before.zones, goal) { return none }
   deadlock_over(before, side, goal.target)
 }
 
@@ -277,7 +297,7 @@ pub fn Traffic.request(edit self, side: Side, goal: Goal) {
     fail Refusal.deadlock(side.other(), blockage, wanted.target)
   }
 
-  @deadlock = none
+  if arm.end_stance() != arm.stance { @deadlock = none }
   if side is :left { @left = arm } else { @right = arm }
 }
 
@@ -311,8 +331,16 @@ pub spec fn was_reset(before: Traffic, after: Traffic, side: Side) -> Bool {
 
 // The deadlock after the arm on `side` has asked for a reset, which counts as a move to its home.
 pub spec fn deadlock_after_reset(before: Traffic, side: Side) -> Deadlock? {
-  if can_reset(before, side) { return none }
-  if before.arm(side).activity is :idle
+  arm = before.arm(side)
+  if can_reset(before, side) {
+    return if arm.stance.point == side.home and arm.stance.bend == :cw {
+      before.deadlock
+    } else {
+      none
+    }
+  }
+
+  if arm.activity is :idle
       and keeps_out(Arm.at_home(side).reserved, before.zones)
       and before.arm(side.other()).activity is :waiting(..) {
     return deadlock_over(before, side, side.home)
@@ -346,7 +374,7 @@ pub fn Traffic.reset(edit self, side: Side) {
   }
 
   other.start_if_clear(arm.reserved, @zones, @now)
-  @deadlock = none
+  if arm.stance != @arm(side).stance { @deadlock = none }
   (@left, @right) = if side is :left { (arm, other) } else { (other, arm) }
 }
 

@@ -280,6 +280,25 @@ test "whatever they're told, no arm enters a keep-out zone or joins the other in
   }
 }
 
+// Otherwise a retry could flip the elbow, or a status could miss the deadlock while it runs.
+test "a move to where the arm stands keeps its bend, never waits and takes no time" (seed: Int) {
+  var rng = random.new(seed), traffic = at_start()
+  for _ in 0..10 {
+    traffic.rezone(edit rng)
+    traffic.jostle(edit rng)
+    traffic.pass(rng.below(4000) * 1ms)
+    for side in Side.all {
+      if traffic.arm(side).activity is not :idle { continue }
+      for route in [Route.line, Route.joints(none)] {
+        var after = copy traffic
+        after.request(side, Goal { target: traffic.arm(side).stance.point, route })
+        after.pass(0s)
+        expect after == traffic
+      }
+    }
+  }
+}
+
 test "an arm counts as in a zone if it overlaps it, and only if it comes within 13 mm" (seed: Int) {
   var rng = random.new(seed), traffic = at_start()
   for _ in 0..4 {
