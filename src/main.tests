@@ -601,6 +601,39 @@ test "a zone that's mistyped, clashes or is one too many is refused" with scenar
   })
 }
 
+test "a shared zone that an arm's base would keep it in is refused" with scenarios {
+  with_both_arms(() => {
+    for x in [-330, -312] {
+      expect ask("left", "zone mid shared {x} -480 240 480")
+        == "refused covers_base arm=left -- the left arm might never be able to leave that zone, so"
+          + " keep it more than 38 mm from -350,0"
+    }
+
+    expect ask("guest", "zones") == "ok"
+    accept("left", ["zone mid shared -311 -480 240 480"])
+    expect ask("guest", "zones") == "ok mid=shared,-311,-480,240,480,-"
+    expect fields(ask("right", "move 0 0"), "state") == "state=moving"
+  })
+}
+
+test "covers_base goes by a zone's nearest point, and comes after the other refusals"
+    with scenarios {
+  with_both_arms(() => {
+    expect refusal_of("left", "zone a shared -325 25 0 200") == "refused covers_base arm=left"
+    accept("left", ["zone b shared -320 30 0 200"])
+    expect refusal_of("left", "zone b shared 0 -200 400 20") == "refused name_taken"
+    expect refusal_of("left", "zone low shared 0 -200 400 20") == "refused covers_base arm=right"
+    expect refusal_of("left", "zone all shared -600 -400 600 400") == "refused zone_in_use"
+    expect refusal_of("left", "zone k keep_out -330 -20 -300 20") == "refused zone_in_use"
+
+    expect refusal_of("right", "zone both shared -400 -50 400 -38")
+      == "refused covers_base arm=left"
+    accept("left", ["zone k keep_out -360 -50 -340 -38", "move 0 0", "wait"])
+    accept("right", ["move 0 0"])
+    expect refusal_of("left", "zone low shared 300 -200 400 20") == "refused busy"
+  })
+}
+
 test "zones are listed by name, with the arm that's in each or will be" with scenarios {
   with_both_arms(() => {
     accept("left", [mid, "zone a keep_out 700 0 701 1", "zone Z shared 340 -10 360 10"])
