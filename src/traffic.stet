@@ -12,7 +12,9 @@ import ./refusal { Blockage, Refusal }
 import ./sweep {
   Move, apart_is_clear, are_clear, covers_common_reach, is_within_reach, sweep_is_within_reach,
 }
-import ./zones { Zone, Zones, is_clear, is_respected, keeps_out, share_no_zone, was_set }
+import ./zones {
+  Zone, Zones, covers_a_base, is_clear, is_respected, keeps_out, share_no_zone, was_set,
+}
 
 // The arm on `waiter` is waiting for the other, and keeps that one from going to `wants`.
 pub data Deadlock { waiter: Side, since: MonotonicTime, wants: Point }
@@ -27,6 +29,7 @@ pub type Traffic {
   claim @left.stance.side == :left and @right.stance.side == :right
   claim are_apart(@left.reserved, @right.reserved)
   claim share_no_zone(@left.reserved, @right.reserved, @zones)
+  claim every _, zone in @zones.named { not covers_a_base(zone) }
   claim stays_out(@left, @zones) and stays_out(@right, @zones)
   claim waits_only_for(@left, @right.reserved, @zones)
   claim waits_only_for(@right, @left.reserved, @zones)

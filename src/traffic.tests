@@ -355,6 +355,37 @@ test "a reset is refused if it would break a zone's rule, and only if it comes w
   }
 }
 
+// Whether the arm can go somewhere that's outside the rectangle.
+fn Traffic.can_leave(self, side: Side, bounds: Rectangle) -> Bool {
+  [(0, 540), (0, -540), (540, 0), (-540, 0), (380, 380), (-380, -380)].any(((x, y)) => {
+    var after = copy self
+    after.go(side, side.base.x + x, y) catch _ { return false }
+    after.pass(1m)
+    not after.arm(side).reserved.meets(bounds)
+  })
+}
+
+// Returns a range that has one end within 60 mm of `center`.
+fn any_range_near(edit rng: random.Rng, center: Int) -> (Int, Int) {
+  (end, length) = (center + rng.below(121) - 60, 1 + rng.below(400))
+  if rng.below(2) == 0 { (end, end + length) } else { (end - length, end) }
+}
+
+test "an arm can leave any shared zone that's accepted, however near its base" (
+  seed: Int,
+  side: Side,
+) {
+  var rng = random.new(seed)
+  for _ in 0..10 {
+    (x1, x2) = any_range_near(edit rng, side.base.x)
+    (y1, y2) = any_range_near(edit rng, side.base.y)
+    bounds = rectangle(x1, y1, x2, y2)
+    var traffic = at_start()
+    traffic.add_zone("near", Zone { kind: :shared, bounds }) catch _ { continue }
+    expect traffic.can_leave(side, bounds)
+  }
+}
+
 test "with the middle as the only shared zone, no move is refused for a deadlock" (seed: Int) {
   var rng = random.new(seed), traffic = at_start()
   traffic.add_zone("mid", Zone { kind: :shared, bounds: rectangle(-240, -480, 240, 480) })

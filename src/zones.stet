@@ -1,6 +1,6 @@
 // The rectangles that the arms take turns in, or keep out of.
 import ./area { Area, are_apart, enters }
-import ./layout { Point, Rectangle }
+import ./layout { Point, Rectangle, Side }
 import ./parts { Name }
 import ./refusal { Blockage, Refusal }
 
@@ -29,6 +29,22 @@ pub fn Zone.allows(self, a: Area, b: Area) -> Bool {
     :shared => not (a.meets(@bounds) and b.meets(@bounds))
     :keep_out => not (a.meets(@bounds) or b.meets(@bounds))
   }
+}
+
+// Whether the zone is shared, and has a point so near a base that the arm may always count as in
+// it.
+pub spec fn covers_a_base(zone: Zone) -> Bool {
+  Rectangle { low, high } = zone.bounds
+  zone.kind is :shared and any point: Point {
+    low.x <= point.x <= high.x
+      and low.y <= point.y <= high.y
+      and (is_at_base(point, :left) or is_at_base(point, :right))
+  }
+}
+
+spec fn is_at_base(point: Point, side: Side) -> Bool {
+  (across, along) = (point.x - side.base.x, point.y - side.base.y)
+  across * across + along * along <= 38 * 38
 }
 
 // Whether the zone called `name` is now `zone`, and is the only one that may differ.
