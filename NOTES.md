@@ -21,6 +21,7 @@
 13. A `reset` changes no part and no zone, and never drops or interrupts the other arm's move.
 14. If my move or `reset` is refused because of an arm that's waiting for mine, and neither arm then
     stirs nor drops its move, both callers hear of the deadlock.
+15. No shared zone has an arm in it merely because of where that arm's base is.
 
 ## Other rules
 - Arms that would pass within about 12 mm of each other may count as overlapping.
@@ -32,6 +33,7 @@
 - If only one bend reaches a target, and it would enter a keep-out zone, the refusal is `keep_out`.
 - A zone over the home refuses a `reset` even if the gripper is already there, and only the bend
   would change.
+- If a shared zone is too near both bases, `covers_base` names the left arm.
 - Names are in ASCII order, so the zone `Z` comes before `a`.
 - A move may wait without limit, even if the arm that's in its way has no caller.
 - Once its way is clear, a waiting move starts before any later move of the other arm. Until then,

@@ -109,7 +109,7 @@ halt, and changes nothing else.
 | `arm_taken`, `has_arm`, `no_arm` | An arm has one caller, and a caller has one arm |
 | `nothing_to_pick`, `gripper_full`, `gripper_empty`, `occupied`, `off_table` | The part can't be picked or put there |
 | `name_taken`, `no_part`, `part_held` | The part can't be added or removed |
-| `name_taken`, `no_zone`, `too_many_zones`, `zone_in_use` | The zone can't be set up or removed |
+| `name_taken`, `no_zone`, `too_many_zones`, `zone_in_use`, `covers_base` | The zone can't be set up or removed |
 | `halted` | The connection is strict, and an earlier request was refused |
 | `usage` | The arguments are wrong |
 | `unknown_command`, `too_long`, `full`, `stopping` | The server then closes the connection |
@@ -140,6 +140,8 @@ it has started and not finished. One that comes within 13 mm may count as in it.
   `zone`.
 - If the only one covers all that both arms can reach, as -240 -480 240 480 does, there's never a
   deadlock. End a program outside it, as `home` does, or the other arm can't enter.
+- All of it has to be more than 38 mm from the center of each base, so that either arm can leave it.
+  That's half an arm's width, and the 13 mm margin.
 
 **A keep-out zone** never has an arm in it. Use one for a clamp or a post.
 - A bend that would enter one is never taken or waited for, so the other becomes the preferred one,
@@ -153,7 +155,8 @@ table. They stay when a caller leaves, and either caller may remove any of them.
 
 Repeating a zone exactly is accepted and changes nothing. Otherwise the first of these refusals
 applies: `name_taken` or `no_zone`; `too_many_zones` beyond 32; `busy` while either arm's move is
-waiting; `zone_in_use` if a new keep-out zone would have an arm in it, or a new shared zone both.
+waiting; `zone_in_use` if a new keep-out zone would have an arm in it, or a new shared zone both;
+`covers_base arm=SIDE` if a new shared zone has a point 38 mm or less from that arm's base.
 
 ### Deadlocks
 A deadlock begins when a move or `reset` is refused with `deadlock`, because the arm that's in its
@@ -212,9 +215,10 @@ it covers in one pose, with a margin. The proofs leave two things to the tests:
   names no bend may use either one that reaches and enters no keep-out zone. If both are clear, the
   elbow keeps the one that it has.
 - **Zones.** No square that an arm has reserved touches a keep-out zone, and no shared zone is
-  touched by both arms' squares. Only a `zone` or `unzone` that's accepted changes a zone, and it
-  changes nothing else. If the only shared zone touches every square that both arms can cover,
-  there's never a deadlock. That -240 -480 240 480 does so is only tested.
+  touched by both arms' squares. No shared zone has a point 38 mm or less from the center of a base.
+  Only a `zone` or `unzone` that's accepted changes a zone, and it changes nothing else. If the only
+  shared zone touches every square that both arms can cover, there's never a deadlock. That
+  -240 -480 240 480 does so is only tested.
 - **Deadlocks.** One begins exactly when a move or `reset` is refused only because of an arm that's
   waiting, and the reason is then `deadlock`. It keeps the target that was last refused, and ends
   exactly as described under Deadlocks. A `wait` is to be refused once it has spent two seconds
@@ -252,6 +256,7 @@ arm over its home, no shape is drawn off the grid, and the clock never goes back
   arm waits for a standing one only if it would come within 13 mm of it.
 - That the arms' bodies keep to the zones, which follows in the same way and is measured with random
   zones. So is that an arm counts as in a zone only if it comes within 13 mm of it.
+- That 38 mm from its base is enough for an arm to leave a shared zone.
 - That neither arm can reach the other while that one is at home.
 - That a move takes no longer than it has to, and the speed of a line.
 - Which reason a refusal gives, apart from a deadlock, and which `zone` and `near` a reply has.

@@ -76,9 +76,7 @@ pub fn Area.meeting_point(self, rectangle: Rectangle) -> Point? {
   claim (result is not none) == enters(self, rectangle)
 
   // A square's center may be just outside a rectangle that the square touches.
-  Rectangle { low, high } = rectangle
-  center = try middle_of(@squares_touching(rectangle))
-  Point { x: center.x.clamp(low.x, high.x), y: center.y.clamp(low.y, high.y) }
+  rectangle.nearest_to(try middle_of(@squares_touching(rectangle)))
 }
 
 spec fn enters_before(end: Int, area: Area, rectangle: Rectangle) -> Bool {

@@ -33,6 +33,10 @@ pub fn Rectangle.between(low: Point, high: Point) -> Rectangle? {
   if low.x < high.x and low.y < high.y { Rectangle { low, high } } else { none }
 }
 
+pub fn Rectangle.nearest_to(self, point: Point) -> Point {
+  Point { x: point.x.clamp(@low.x, @high.x), y: point.y.clamp(@low.y, @high.y) }
+}
+
 // The arms face each other, so the right one is the left one turned halfway around the origin.
 // `facing` is the sign of x in the direction that an arm faces. At `home`, an arm is out of the
 // other's reach.

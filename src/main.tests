@@ -636,9 +636,10 @@ test "covers_base goes by a zone's nearest point, and comes after the other refu
 
 test "zones are listed by name, with the arm that's in each or will be" with scenarios {
   with_both_arms(() => {
-    accept("left", [mid, "zone a keep_out 700 0 701 1", "zone Z shared 340 -10 360 10"])
+    accept("left", [mid, "zone a keep_out 700 0 701 1", "zone Z shared 340 -360 360 -340"])
     expect ask("guest", "zones")
-      == "ok Z=shared,340,-10,360,10,right a=keep_out,700,0,701,1,- mid=shared,-240,-480,240,480,-"
+      == "ok Z=shared,340,-360,360,-340,right a=keep_out,700,0,701,1,-"
+        + " mid=shared,-240,-480,240,480,-"
 
     accept("right", ["unzone a", "unzone Z"])
     expect run_program("left", ["move 0 200", "zones", "wait", "home", "zones", "wait", "zones"])

@@ -35,6 +35,7 @@ pub type Refusal =
   | too_many_zones
   | zones_busy(Side)  // The zones can't change, because this arm's move is waiting.
   | zone_in_use
+  | covers_base(Side)
 
 // Returns the word that follows `refused` in the reply.
 pub fn Refusal.reason(self) -> Text {

@@ -8,7 +8,7 @@ import ./protocol { BadLine }
 import ./refusal { Blockage, Refusal }
 import ./sweep { Move }
 import ./traffic { Traffic }
-import ./zones { Zone, max_zones }
+import ./zones { Zone, base_clearance, max_zones }
 
 pub fn bad_line(bad: BadLine) -> Text {
   match bad {
@@ -50,6 +50,8 @@ pub fn refused(refusal: Refusal) -> Text {
     :too_many_zones => "too_many_zones -- the limit is {max_zones}"
     :zones_busy(side) => "busy -- the zones can't change while the {side.name} arm is waiting"
     :zone_in_use => "zone_in_use -- a keep-out zone can't have an arm in it, or a shared zone both"
+    :covers_base(side) => "covers_base arm={side.name} -- the {side.name} arm might never be able"
+      + " to leave that zone, so keep it more than {base_clearance} mm from {side.base}"
   }
 }
 

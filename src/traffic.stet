@@ -2,7 +2,7 @@
 //
 // No timer runs. `advance` replays the arrivals up to a given time, and starts a waiting move at
 // the very moment that its way cleared, so the outcome doesn't depend on when it's called.
-import ./area { are_apart, enters }
+import ./area { are_apart, covers, enters }
 import ./arm { Arm, first_clear, stays_out, waits_only_for }
 import ./kinematics { Pose }
 import ./layout { Point, Side }
@@ -376,6 +376,11 @@ pub fn Traffic.reset(edit self, side: Side) {
     fail Refusal.deadlock(side.other(), blockage, wanted.target)
   }
 
+  // An arm that's already at home blocks all that it did before.
+  prove if arm.stance == @arm(side).stance { waits_only_for(other, arm.reserved, @zones) } by {
+    prove covers(arm.reserved, @arm(side).reserved)
+  }
+
   other.start_if_clear(arm.reserved, @zones, @now)
   if arm.stance != @arm(side).stance { @deadlock = none }
   (@left, @right) = if side is :left { (arm, other) } else { (other, arm) }
@@ -390,6 +395,7 @@ pub spec fn can_add_zone(traffic: Traffic, name: Name, zone: Zone) -> Bool {
   traffic.zones.named.size < 32
     and not has_waiting_move(traffic)
     and is_respected(zone, traffic.left.reserved, traffic.right.reserved)
+    and not covers_a_base(zone)
 }
 
 // Whether the zone called `name` is now `zone`, and nothing else has changed.
@@ -409,6 +415,7 @@ pub fn Traffic.add_zone(edit self, name: Name, zone: Zone) {
   zones = @zones.with_added(name, zone)
   @check_no_move_waits()
   if not zone.allows(@left.reserved, @right.reserved) { fail Refusal.zone_in_use }
+  if zone.covered_base() is some(side) { fail Refusal.covers_base(side) }
   @zones = Frozen.of(zones)
 }
 

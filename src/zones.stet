@@ -5,6 +5,7 @@ import ./parts { Name }
 import ./refusal { Blockage, Refusal }
 
 pub const max_zones = 32
+pub const base_clearance = 38  // in millimeters: half an arm's width, and the margin of 13
 
 pub type Kind = shared | keep_out
 pub data Zone { kind: Kind, bounds: Rectangle }
@@ -34,6 +35,7 @@ pub fn Zone.allows(self, a: Area, b: Area) -> Bool {
 // Whether the zone is shared, and has a point so near a base that the arm may always count as in
 // it.
 pub spec fn covers_a_base(zone: Zone) -> Bool {
+  opaque
   Rectangle { low, high } = zone.bounds
   zone.kind is :shared and any point: Point {
     low.x <= point.x <= high.x
@@ -45,6 +47,17 @@ pub spec fn covers_a_base(zone: Zone) -> Bool {
 spec fn is_at_base(point: Point, side: Side) -> Bool {
   (across, along) = (point.x - side.base.x, point.y - side.base.y)
   across * across + along * along <= 38 * 38
+}
+
+pub fn Zone.covered_base(self) -> Side? {
+  claim (result is not none) == covers_a_base(self)
+
+  if @kind is :keep_out { return none }
+  Side.all.first_where(side => {
+    nearest = @bounds.nearest_to(side.base)
+    (across, along) = (nearest.x - side.base.x, nearest.y - side.base.y)
+    across * across + along * along <= base_clearance * base_clearance
+  })
 }
 
 // Whether the zone called `name` is now `zone`, and is the only one that may differ.

@@ -185,14 +185,14 @@ fn halt_a_long_program(port: net.Port, left: net.Conn) {
 }
 
 // Sets up as many zones as there can be, with the longest names. One is the shared middle. Each of
-// the others is shared and holds all of the left arm's side, or is a keep-out zone beyond reach.
+// the others is shared and holds all behind the left base, or is a keep-out zone beyond reach.
 fn fill_with_zones(caller: net.Conn) {
   _ = ask(caller, "zone {0.zero_pad(32)} shared -240 -480 240 480")
   for index in 1..32 {
     rest = if index % 8 == 0 {
       "keep_out -9999 -9999 9999 -590"
     } else {
-      "shared -9999 -9999 -240 9999"
+      "shared -9999 -9999 -389 9999"
     }
 
     _ = ask(caller, "zone {index.zero_pad(32)} {rest}")
