@@ -44,6 +44,7 @@
 - Either caller may add or remove any part that isn't held, even while its own arm moves. A part's
   name is up to 32 ASCII letters, digits or underscores.
 - A coordinate beyond 9999 either way is a `usage` error, and not `too_far`.
-- Closing the sending side, as `nc -N` does, ends a program at its first `wait`, with no reply.
+- Closing the sending side, as `nc -N` does, ends a program at the first `wait` that has to wait,
+  which gets no reply. A `wait` with nothing to wait for is answered, and the program goes on.
 - A blank line gets no reply.
 - A connection without an arm is closed after a minute of silence. One with an arm may stay silent.

@@ -80,8 +80,9 @@ These need an arm, and reply with its status:
 
 A move replies at once and then takes real time, so follow it with `wait`. Unless the connection is
 strict, a refusal doesn't stop the lines that you've already sent. Keep your side of the connection
-open until the last reply: closing it ends a `wait`, frees the arm and drops a waiting move. If you
-send more than 4 MB ahead of the replies, a close may go unnoticed until that `wait` is over.
+open until the last reply: closing it ends your program at the first `wait` that has to wait, frees
+the arm and drops a waiting move. If you send more than 4 MB ahead of the replies, a close may go
+unnoticed until that `wait` is over.
 
 A caller who leaves replies unread can be cut off after a minute, and the rest of its program then
 doesn't run. So read a long program's replies while you send it.

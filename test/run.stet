@@ -94,6 +94,25 @@ fn is_right_arm_freed(watcher: net.Conn) -> Bool {
   false
 }
 
+// A program whose sending side is closed gets past a wait with nothing to wait for, and ends at the
+// next. The server has to be fresh, and is left that way.
+fn close_after_sending(port: net.Port) {
+  caller = connect(port)
+  caller.add("control left strict\nhome\nwait\nadd a 0 0\nmove 0 0\nwait\npick\n".bytes)
+  Net.shutdown(caller)
+  replies = read_to_end(caller)
+  if replies.lines().size != 5 or not replies.lines().all(reply => reply.starts_with("ok ")) {
+    panic("a program that closed its sending side got {replies}")
+  }
+
+  next = connect(port)
+  _ = ask(next, "status left", "caller=no")
+  _ = ask(next, "control left")
+  _ = ask(next, "wait", "state=idle at=0,0")
+  _ = ask(next, "parts", "ok a=0,0")
+  for line in ["remove a", "reset", "quit"] { _ = ask(next, line, "ok") }
+}
+
 type Departure = close | close_sending_side | reset
 
 // However a caller leaves in a wait, with up to 4 MB of its program still to come, its arm is
@@ -235,6 +254,7 @@ fn main() {
     else panic("the server didn't start")
   if Exec.stream(server, :output)?.next() is none { panic("the server didn't start") }
 
+  close_after_sending(port)
   left = compete_for(port, "left")
   right = compete_for(port, "right")
   fill_table(left)
