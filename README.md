@@ -262,6 +262,7 @@ arm over its home, no shape is drawn off the grid, and the clock never goes back
 - That 38 mm from its base is enough for an arm to leave a shared zone.
 - That neither arm can reach the other while that one is at home.
 - That a move takes no longer than it has to, and the speed of a line.
+- That a move to where the arm stands, with no bend named, keeps its bend and never waits.
 - Which reason a refusal gives, apart from a deadlock, and which `zone` and `near` a reply has.
 - The protocol: reading requests, wording replies, when `wait` replies, noticing that a caller has
   left and freeing only its arm, callers who act at once, and shutdown. Random commands from three

@@ -1,4 +1,5 @@
 # Reviews
+The owner has since decided points 1 to 9 below. README.md and NOTES.md say what holds today.
 
 ## 2027-01-07, at 5eedf56
 **No bug found.** All of this was tried on the built server:
