@@ -48,10 +48,15 @@ arm's base, and an elbow's from its upper arm.
 | Joints | up to 150° each way, at up to 90° a second |
 | Reach | about 151 to 547 from the base. An elbow stops, or follows a line, only if bent by 10° or more |
 | Straight moves | 250 a second, or slower where a joint couldn't keep up |
+| Clearance | arms that would pass within 13 mm of each other may count as overlapping |
 | Parts | discs 40 across, which can't overlap each other or the table's edge |
 
 ## The protocol
-A request is a line of up to 256 bytes, and gets one line in reply. Anyone may send these:
+A request is a line of up to 256 bytes, and gets one line in reply. A name is up to 32 ASCII
+letters, digits or underscores. A coordinate is a whole number from -9999 to 9999, and one beyond
+that gets `usage`, and not `too_far`.
+
+Anyone may send these:
 
 | Request | What it does |
 |-|-|
@@ -80,9 +85,12 @@ These need an arm, and reply with its status:
 
 A move replies at once and then takes real time, so follow it with `wait`. Unless the connection is
 strict, a refusal doesn't stop the lines that you've already sent. Keep your side of the connection
-open until the last reply: closing it ends your program at the first `wait` that has to wait, frees
-the arm and drops a waiting move. If you send more than 4 MB ahead of the replies, a close may go
-unnoticed until that `wait` is over.
+open until the last reply. Closing even its sending side, as `nc -N` does, ends your program at the
+first `wait` that has to wait, which gets no reply. If you send more than 4 MB ahead of the replies,
+a close may go unnoticed until that `wait` is over.
+
+However a connection ends, its arm is freed and a waiting move is dropped. A part that the arm holds
+stays in the gripper.
 
 A caller who leaves replies unread can be cut off after a minute, and the rest of its program then
 doesn't run. So read a long program's replies while you send it.
@@ -123,8 +131,8 @@ just puts the arm back as it stood when the server started, whatever lies betwee
 gripper stays there. If the other arm's move was waiting and its way is now clear, it starts at that
 moment.
 
-A `reset` never waits, and the zones still apply to the arm as it would stand at home. The first of
-these refusals applies:
+A `reset` never waits, and the zones still apply to the arm as it would stand at home, even if the
+gripper is already there and only the bend would change. The first of these refusals applies:
 - `refused busy` while the arm is moving or waiting.
 - `refused keep_out zone=NAME near=X,Y` if it would be in a keep-out zone. Remove that zone first.
 - `refused zone_in_use blocked_by=SIDE zone=NAME near=X,Y` if it would be in a shared zone that the
@@ -152,9 +160,9 @@ it has started and not finished. One that comes within 13 mm may count as in it.
 - If none is left, the move gets `refused keep_out zone=NAME near=X,Y`, for the first bend tried.
   That comes after `busy` and the refusals for reach, and never begins a deadlock.
 
-Where several zones apply, a reply gives the first by name. Names and coordinates are written as for
-parts, but zones don't affect parts or their names. Zones may overlap each other and go beyond the
-table. They stay when a caller leaves, and either caller may remove any of them.
+Where several zones apply, a reply gives the first by name. Zones don't affect parts or their names.
+They may overlap each other and go beyond the table. They stay when a caller leaves, and either
+caller may remove any of them.
 
 Repeating a zone exactly is accepted and changes nothing. Otherwise the first of these refusals
 applies: `name_taken` or `no_zone`; `too_many_zones` beyond 32; `busy` while either arm's move is
