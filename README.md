@@ -52,9 +52,12 @@ arm's base, and an elbow's from its upper arm.
 | Parts | discs 40 across, which can't overlap each other or the table's edge |
 
 ## The protocol
-A request is a line of up to 256 bytes, and gets one line in reply. A name is up to 32 ASCII
-letters, digits or underscores. A coordinate is a whole number from -9999 to 9999, and one beyond
-that gets `usage`, and not `too_far`.
+A request is a line of up to 256 bytes, and gets one line in reply. It ends with a newline, or a
+carriage return and a newline, which don't count toward that limit. A last line with no newline is
+dropped, and gets no reply.
+
+A name is up to 32 ASCII letters, digits or underscores. A coordinate is a whole number from -9999
+to 9999, and one beyond that gets `usage`, and not `too_far`.
 
 Anyone may send these:
 
