@@ -2,19 +2,15 @@
 // race can be repeated.
 import random
 import tasks
-import server/scenarios { checkpoint, close, send_sigterm, wait, write_bytes, write_bytes_until }
+import server/scenarios { checkpoint, close, send_sigterm, wait, write_bytes }
+import ./scenes/helpers {
+  accept, ask, back, brief, fields, front, listen, mid, refusal_of, reply_after, run_briefly,
+  run_program, send, state_of, with_both_arms,
+}
 
-fn with_server(scenario: fn()) {
+pub fn with_server(scenario: fn()) {
   scenarios.run(main, settings: ["--listen", "127.0.0.1:8090"], scenario)
 }
-
-// Sends text on the named connection, which stays open, and returns what arrives within a second,
-// without the last newline. Each call that gets a reply takes 100 ms.
-fn send(connection: Str, text: Str) -> Text {
-  write_bytes(connection, text, 1s).bytes().utf8_lossy().trim_suffix("\n")
-}
-
-fn ask(connection: Str, line: Str) -> Text { send(connection, "{line}\n") }
 
 test "an arm has one caller, and a caller has one arm" with scenarios {
   with_server(() => {
@@ -86,36 +82,6 @@ test "the arms start at home, and anyone may ask where they are" with scenarios 
     expect ask("guest", "status right")
       == "ok arm=right state=idle at=350,-350 shoulder=134.415 elbow=-101.537 holding=- caller=no"
   })
-}
-
-// Each of the connections "left" and "right" commands the arm of that name.
-fn with_both_arms(scenario: fn()) {
-  with_server(() => {
-    for side in ["left", "right"] { expect ask(side, "control {side}").starts_with("ok") }
-    scenario()
-  })
-}
-
-// Returns just the named fields of a reply, or all of it if it lacks one.
-fn fields(reply: Str, names: Str) -> Text {
-  var found = List<Text>()
-  for name in names.words() {
-    found.push(reply.words().first_where(word => word.starts_with("{name}=")) else return reply)
-  }
-
-  found.join(" ")
-}
-
-fn state_of(side: Str) -> Text { fields(ask("guest", "status {side}"), "state at") }
-
-// Sends several lines at once, and returns their replies. The server takes no time between them,
-// so only their waits move its clock.
-fn run_program(connection: Str, lines: [Str]) -> List<Text> {
-  reply = write_bytes_until(connection, lines.join("\n") + "\n", 1m, so_far => {
-    so_far.bytes().count(byte => byte == '\n') == lines.size
-  })
-
-  reply.bytes().utf8_lossy().lines().map(line => "{line}")
 }
 
 test "an arm moves in real time, and says where it is on the way" with scenarios {
@@ -319,16 +285,6 @@ test "a caller that's in a wait hears of a deadlock, and can give way" with scen
   })
 }
 
-fn listen(connection: Str, time: Duration) -> Text {
-  write_bytes(connection, "", time).bytes().utf8_lossy().trim_suffix("\n")
-}
-
-// Returns the reply to a line, which has to take just that long.
-fn reply_after(time: Duration, connection: Str, line: Str) -> Text {
-  expect write_bytes(connection, "{line}\n", time - 20ms).bytes().is_empty()
-  listen(connection, 40ms)
-}
-
 test "a wait isn't upset if the other arm steps aside in time" with scenarios {
   with_left_waiting(() => {
     expect ask("left", "wait") == ""
@@ -445,13 +401,6 @@ test "a part that can't be handled is refused with the reason" with scenarios {
   })
 }
 
-// Returns a reply without its explanation.
-fn brief(reply: Str) -> Text { reply.cut_text(" -- ").0 }
-
-fn run_briefly(connection: Str, lines: [Str]) -> List<Text> {
-  run_program(connection, lines).map(reply => brief(reply))
-}
-
 // The second move is out of reach.
 fn carry_bolt_too_far(control: Str) -> List<Text> {
   run_briefly("ann", [
@@ -559,17 +508,6 @@ test "a waiting move still starts while its caller is halted" with scenarios {
     expect state_of("left") == "state=idle at=60,-100"
   })
 }
-
-const mid = "zone mid shared -240 -480 240 480"
-
-// Sends each line in turn, and expects each to be accepted.
-fn accept(connection: Str, lines: [Str]) {
-  replies = run_program(connection, lines)
-  expect replies.size == lines.size
-  expect replies.filter(reply => not reply.starts_with("ok arm=")) == []
-}
-
-fn refusal_of(connection: Str, line: Str) -> Text { brief(ask(connection, line)) }
 
 test "a zone that's mistyped, clashes or is one too many is refused" with scenarios {
   with_both_arms(() => {
@@ -994,10 +932,6 @@ test "a reset is refused while a keep-out zone covers the home" with scenarios {
     accept("left", ["resume", "unzone post", "unzone vise", "reset"])
   })
 }
-
-// The left arm's home is in the first, and the right arm's is in the second.
-const back = "zone back shared -400 340 400 400"
-const front = "zone front shared -400 -400 400 -340"
 
 test "a reset is refused while the other arm is in a shared zone that covers the home"
     with scenarios {
