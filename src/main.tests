@@ -14,24 +14,24 @@ pub fn with_server(scenario: fn()) {
 
 test "an arm has one caller, and a caller has one arm" with scenarios {
   with_server(() => {
-    expect ask("ann", "control left").starts_with("ok")
+    accept("ann", ["control left"])
     expect ask("bob", "control left") == "refused arm_taken -- the left arm has another caller"
     expect ask("ann", "control right") == "refused has_arm -- you already command the left arm"
-    expect ask("bob", "control right").starts_with("ok")
+    accept("bob", ["control right"])
   })
 }
 
 test "an arm is free again once its caller leaves, but not while it's silent" with scenarios {
   with_server(() => {
-    expect ask("ann", "control left").starts_with("ok")
+    accept("ann", ["control left"])
     wait(5m)
     expect ask("bob", "control left").starts_with("refused arm_taken")
     close("ann")
-    expect ask("bob", "control left").starts_with("ok")
+    accept("bob", ["control left"])
 
     goodbye = write_bytes("bob", "quit\n", 1s)
     expect goodbye.bytes() == "ok\n" and goodbye.is_closed()
-    expect ask("cy", "control left").starts_with("ok")
+    accept("cy", ["control left"])
   })
 }
 
@@ -58,7 +58,7 @@ test "a mistyped argument is explained, and anything else ends the connection" w
 
 test "an argument that isn't UTF-8 is explained too, and the caller keeps its arm" with scenarios {
   with_server(() => {
-    expect ask("ann", "control left").starts_with("ok")
+    accept("ann", ["control left"])
     reply = write_bytes("ann", concat(["add ", [0xe9], "crou 0 0\n"]), 1s)  // écrou, in Latin-1
     expect reply.bytes().starts_with("refused usage -- write: add NAME X Y")
     expect fields(ask("ann", "status left"), "caller") == "caller=yes"
@@ -67,7 +67,7 @@ test "an argument that isn't UTF-8 is explained too, and the caller keeps its ar
 
 test "a shutdown doesn't wait for an idle caller" with scenarios {
   with_server(() => {
-    expect ask("ann", "control left").starts_with("ok")
+    accept("ann", ["control left"])
     since = checkpoint()
     send_sigterm()
     expect since.exit_codes() == [0]
@@ -134,7 +134,7 @@ test "a move that can't be made is refused with the reason" with scenarios {
 
 test "a blocked move says what it's waiting for, and starts by itself" with scenarios {
   with_both_arms(() => {
-    _ = ask("left", "move 0 0")
+    accept("left", ["move 0 0"])
     reply = ask("right", "move 0 0")
     expect fields(reply, "state to blocked_by") == "state=waiting to=0,0 blocked_by=left"
     expect reply.ends_with("cause=path -- the left arm has reserved that space for its move to 0,0")
@@ -142,7 +142,7 @@ test "a blocked move says what it's waiting for, and starts by itself" with scen
     expect ask("right", "status right")
       .ends_with("cause=arm -- the left arm is standing in the way")
 
-    _ = ask("left", "home")
+    accept("left", ["home"])
     wait(2s)
     expect state_of("right") == "state=idle at=0,0"
   })
@@ -150,8 +150,8 @@ test "a blocked move says what it's waiting for, and starts by itself" with scen
 
 test "arms that block each other get an explanation, and a way out" with scenarios {
   with_both_arms(() => {
-    _ = ask("left", "move -100 0")
-    _ = ask("right", "move 100 0")
+    accept("left", ["move -100 0"])
+    accept("right", ["move 100 0"])
     wait(2s)
     expect fields(ask("right", "move -100 0"), "state") == "state=waiting"
     expect ask("left", "move 100 0")
@@ -159,7 +159,7 @@ test "arms that block each other get an explanation, and a way out" with scenari
         + " arm is in the way, and is itself waiting for this arm so that it can go to -100,0, so move"
         + " out of its way first"
 
-    _ = ask("left", "home")
+    accept("left", ["home"])
     wait(5s)
     expect state_of("right") == "state=idle at=-100,0"
   })
@@ -167,11 +167,11 @@ test "arms that block each other get an explanation, and a way out" with scenari
 
 test "a waiting move is dropped if its caller cancels it or leaves" with scenarios {
   with_both_arms(() => {
-    _ = ask("left", "move 0 0")
-    _ = ask("right", "move 0 0")
-    if each(true, false) { _ = ask("right", "cancel") } else { close("right") }
+    accept("left", ["move 0 0"])
+    accept("right", ["move 0 0"])
+    if each(true, false) { accept("right", ["cancel"]) } else { close("right") }
     wait(1s)
-    _ = ask("left", "home")
+    accept("left", ["home"])
     wait(5s)
     expect state_of("right") == "state=idle at=350,-350"
   })
@@ -179,7 +179,7 @@ test "a waiting move is dropped if its caller cancels it or leaves" with scenari
 
 test "a move that has started is finished though its caller leaves" with scenarios {
   with_both_arms(() => {
-    _ = ask("left", "move 0 0")
+    accept("left", ["move 0 0"])
     close("left")
     wait(1s)
     expect state_of("left") == "state=idle at=0,0"
@@ -201,7 +201,7 @@ fn remaining_ms(reply: Str) -> Int {
 
 test "wait replies at the moment that the move ends" with scenarios {
   with_both_arms(() => {
-    _ = ask("right", "line 100 -350")  // This longer move is the stopwatch.
+    accept("right", ["line 100 -350"])  // This longer move is the stopwatch.
     replies = run_program("left", ["status right", "wait", "line -350 320", "wait", "status right"])
     expect fields(replies[1], "state at") == "state=idle at=-350,350"
     expect fields(replies[3], "state at") == "state=idle at=-350,320"
@@ -211,13 +211,13 @@ test "wait replies at the moment that the move ends" with scenarios {
 
 test "wait lasts through a blockage, unless it's given a limit" with scenarios {
   with_both_arms(() => {
-    _ = ask("left", "move 0 0")
-    _ = ask("right", "move 0 0")
+    accept("left", ["move 0 0"])
+    accept("right", ["move 0 0"])
     expect fields(ask("right", each("wait 0", "wait 900")), "state") == "state=waiting"
 
     expect ask("right", each("wait", "wait 9000000000000000000")) == ""
     wait(2m)
-    _ = ask("left", "home")
+    accept("left", ["home"])
     expect send("right", "") == ""
     expect fields(send("right", ""), "state at") == "state=idle at=0,0"
   })
@@ -225,12 +225,12 @@ test "wait lasts through a blockage, unless it's given a limit" with scenarios {
 
 test "a wait notices at once that the other arm has made room" with scenarios {
   with_both_arms(() => {
-    _ = run_program("left", ["move 0 0", "wait"])
-    _ = run_program("right", ["move 65 0", "wait"])
+    accept("left", ["move 0 0", "wait"])
+    accept("right", ["move 65 0", "wait"])
     expect fields(send("right", "line 55 0\nwait\n"), "state") == "state=waiting"
 
     // Each line takes 40 ms, so both are over by the time that `ask` returns.
-    _ = ask("left", "line -10 0")
+    accept("left", ["line -10 0"])
     reply = write_bytes("right", "", 1ms).bytes().utf8_lossy()
     expect fields(reply, "state at") == "state=idle at=55,0"
   })
@@ -238,8 +238,8 @@ test "a wait notices at once that the other arm has made room" with scenarios {
 
 test "a caller that hangs up in a wait frees its arm, and its move is dropped" with scenarios {
   with_both_arms(() => {
-    _ = ask("left", "move 0 0")
-    _ = send("right", "move 0 0\nwait\nmove 300 -300\n")
+    accept("left", ["move 0 0"])
+    expect fields(send("right", "move 0 0\nwait\nmove 300 -300\n"), "state") == "state=waiting"
     close("right")
     expect fields(ask("ann", "control right"), "state at") == "state=idle at=350,-350"
   })
@@ -247,8 +247,8 @@ test "a caller that hangs up in a wait frees its arm, and its move is dropped" w
 
 test "a shutdown ends a wait" with scenarios {
   with_both_arms(() => {
-    _ = ask("left", "move 0 0")
-    _ = send("right", "move 0 0\nwait\n")
+    accept("left", ["move 0 0"])
+    expect fields(send("right", "move 0 0\nwait\n"), "state") == "state=waiting"
     since = checkpoint()
     send_sigterm()
     expect since.exit_codes() == [0]
@@ -260,8 +260,8 @@ test "a shutdown ends a wait" with scenarios {
 // Each arm stands in the other's way, and the left one waits to go where the right one is.
 fn with_left_waiting(control: Str = "control left", scenario: fn()) {
   with_server(() => {
-    _ = run_program("left", [control, "move -60 100", "wait"])
-    _ = run_program("right", ["control right", "move 60 -100", "wait"])
+    accept("left", [control, "move -60 100", "wait"])
+    accept("right", ["control right", "move 60 -100", "wait"])
     expect fields(ask("left", "move 60 -100"), "state cause") == "state=waiting cause=arm"
     scenario()
   })
@@ -280,7 +280,7 @@ test "a caller that's in a wait hears of a deadlock, and can give way" with scen
     expect fields(replies[1], "state at") == "state=idle at=-60,100"
     expect fields(status, "state cause wants") == "state=waiting cause=deadlock wants=-60,100"
 
-    _ = run_program("left", ["home", "wait"])
+    accept("left", ["home", "wait"])
     expect fields(ask("right", "move -60 100"), "state") == "state=moving"
   })
 }
@@ -324,10 +324,10 @@ test "a deadlock ends when the waiting move is dropped" with scenarios {
   with_left_waiting(() => {
     expect ask("right", "move -60 100").starts_with("refused deadlock ")
     if each(true, false) {
-      _ = ask("left", "cancel")
+      accept("left", ["cancel"])
     } else {
       close("left")
-      _ = ask("left", "control left")
+      accept("left", ["control left"])
     }
 
     expect fields(ask("left", "move 60 -100"), "state cause") == "state=waiting cause=arm"
@@ -338,16 +338,16 @@ test "a deadlock ends when the waiting move is dropped" with scenarios {
 test "one arm hands a part to the other across the table" with scenarios {
   with_both_arms(() => {
     expect ask("guest", "parts") == "ok"
-    _ = run_program("left", ["add nut 500 0", "add bolt -200 200", "move -200 200", "wait"])
+    accept("left", ["add nut 500 0", "add bolt -200 200", "move -200 200", "wait"])
     expect fields(ask("left", "pick"), "holding") == "holding=bolt"
     expect ask("guest", "parts") == "ok bolt=left nut=500,0"
 
-    _ = run_program("left", ["line 0 0", "wait"])
+    accept("left", ["line 0 0", "wait"])
     expect fields(ask("right", "move 0 0"), "state") == "state=waiting"
     expect fields(run_program("left", ["place", "home"])[0], "holding") == "holding=-"
     expect ask("guest", "parts") == "ok bolt=0,0 nut=500,0"
 
-    _ = run_program("right", ["wait", "pick", "move 200 -200", "wait", "place", "remove nut"])
+    accept("right", ["wait", "pick", "move 200 -200", "wait", "place", "remove nut"])
     expect ask("guest", "parts") == "ok bolt=200,-200"
   })
 }
@@ -364,7 +364,7 @@ test "a gripper doesn't open or close until its arm is idle" with scenarios {
 
 test "a part stays in the gripper for the arm's next caller" with scenarios {
   with_both_arms(() => {
-    _ = run_program("left", ["add bolt -350 350", "pick"])
+    accept("left", ["add bolt -350 350", "pick"])
     close("left")
     expect ask("right", "remove bolt") == "refused part_held -- the left arm is holding that part"
     expect fields(ask("ann", "control left"), "holding") == "holding=bolt"
@@ -373,7 +373,7 @@ test "a part stays in the gripper for the arm's next caller" with scenarios {
 
 test "a part that's picked and removed at once goes to one caller" with scenarios {
   with_both_arms(() => {
-    _ = ask("left", "add bolt -350 350")
+    accept("left", ["add bolt -350 350"])
     (pick, remove) = simulate(only: [], () => {
       tasks.all(() => ask("left", "pick"), () => ask("right", "remove bolt"))
     })
@@ -385,7 +385,7 @@ test "a part that's picked and removed at once goes to one caller" with scenario
 
 test "a part that can't be handled is refused with the reason" with scenarios {
   with_both_arms(() => {
-    _ = run_program("left", ["add bolt -350 350", "pick", "add nut 0 0"])
+    accept("left", ["add bolt -350 350", "pick", "add nut 0 0"])
     (side, line, reason) = each(
       ("left", "pick", "gripper_full part=bolt -- the gripper already holds a part"),
       ("right", "pick", "nothing_to_pick -- no part is under the gripper"),
@@ -459,7 +459,8 @@ test "a mistyped line halts just its own connection, and a started move carries 
 
 test "a halt keeps its first reason, and other requests are answered as usual" with scenarios {
   with_server(() => {
-    _ = run_program("ann", ["control left strict", "move 0 0", "control right"])
+    accept("ann", ["control left strict", "move 0 0"])
+    expect refusal_of("ann", "control right") == "refused has_arm"
     expect run_briefly("ann", ["cancel", "control left", "wait soon", "parts"])
       == ["refused busy", "refused has_arm", "refused usage", "ok"]
     expect fields(ask("ann", "status left"), "state") == "state=moving"
@@ -503,7 +504,7 @@ test "a deadlock halts a strict program in its wait, and its move goes on waitin
 test "a waiting move still starts while its caller is halted" with scenarios {
   with_left_waiting(control: "control left strict", () => {
     expect run_briefly("left", ["home", "wait"]) == ["refused busy", "refused halted after=busy"]
-    _ = ask("right", "home")
+    accept("right", ["home"])
     wait(5s)
     expect state_of("left") == "state=idle at=60,-100"
   })
@@ -1282,7 +1283,7 @@ fn compare_with_model(seed: Int, lines: [Text]) {
       line = lines[rng.below(if is_eager { 2 } else { lines.size })]
       match line {
         "quit" => expect ask(caller, line) == "ok"
-        "hang up" => _ = ask(caller, "parts")
+        "hang up" => expect ask(caller, "parts").starts_with("ok")
         else => {
           reason = model.answer(caller, line)
           start = if reason is some(word) { "refused {word} " } else { "ok arm=" }

@@ -6,7 +6,7 @@ import ../main { with_server }
 // Each of the connections "left" and "right" commands the arm of that name.
 pub fn with_both_arms(scenario: fn()) {
   with_server(() => {
-    for side in ["left", "right"] { expect ask(side, "control {side}").starts_with("ok") }
+    for side in ["left", "right"] { accept(side, ["control {side}"]) }
     scenario()
   })
 }
