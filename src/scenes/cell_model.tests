@@ -173,21 +173,21 @@ fn expect_same_cell(model: Model) {
   expect replies[2] == "ok" + parts.join("")
 }
 
-// The commonest commands are listed twice. A connection that's closed comes back without an arm.
-const model_lines: List<Text> = [
-  "control left", "control right", "quit", "hang up", "cancel", "move 0 0 cw", "move 0 0 cw",
-  "home", "home", "pick", "pick", "place", "place", "add bolt 0 0", "add nut -350 350",
-  "add cog 350 -350", "add nut 0 0", "remove bolt", "remove nut",
-]
-
-// A caller without an arm is likely to send one of the first two lines, which ask for one.
-fn compare_with_model(seed: Int, lines: [Text]) {
+// Each caller sends any of `controls` and `others`, and one without an arm is likelier to send one
+// of `controls`. A line that's listed twice is sent twice as often.
+fn compare_with_model(seed: Int, controls: List<Text>, others: List<Text>) {
+  lines = controls + others
   with_server(() => {
     var rng = random.new(seed), model = Model.new()
     for _ in 0..80 {
       caller = "caller-{rng.below(3)}"
       is_eager = model.arm_of(caller) is none and rng.below(2) == 0
-      line = lines[rng.below(if is_eager { 2 } else { lines.size })]
+      line = if is_eager {
+        controls[rng.below(controls.size)]
+      } else {
+        lines[rng.below(lines.size)]
+      }
+
       match line {
         "quit" => expect ask(caller, line) == "ok"
         "hang up" => expect ask(caller, "parts").starts_with("ok")
@@ -206,32 +206,22 @@ fn compare_with_model(seed: Int, lines: [Text]) {
   })
 }
 
-test "whatever three callers send, the server agrees with a plain model" (seed: Int)
-    with scenarios {
-  compare_with_model(seed, model_lines)
-}
+const plain_controls: List<Text> = ["control left", "control right"]
+const strict_controls: List<Text> = ["control left strict", "control right strict"]
+const mixed_controls: List<Text> = ["control left", "control right strict"]
 
-const strict_lines: List<Text> = [
-  "control left strict",
-  "control right strict",
-  "resume",
-  "resume",
-  "resume",
-  "resume",
-  "resume",
-  "wait 0",
-  "move 5",
-  "line 0 9000",
+// A connection that's closed comes back without an arm.
+const basic_lines: List<Text> = [
+  "quit", "hang up", "cancel", "move 0 0 cw", "move 0 0 cw", "home", "home", "pick", "pick",
+  "place", "place", "add bolt 0 0", "add nut -350 350", "add cog 350 -350", "add nut 0 0",
+  "remove bolt", "remove nut",
 ]
 
-test "after any refusal, a strict caller changes nothing until it resumes" (seed: Int)
-    with scenarios {
-  compare_with_model(seed, strict_lines + model_lines)
-}
+const halt_lines: List<Text> = [
+  "resume", "resume", "resume", "resume", "resume", "wait 0", "move 5", "line 0 9000",
+]
 
 const zone_lines: List<Text> = [
-  "control left",
-  "control right strict",
   "resume",
   "resume",
   "cancel",
@@ -253,13 +243,23 @@ const zone_lines: List<Text> = [
   "unzone c",
 ]
 
-test "as zones come and go, the server agrees with the plain model" (seed: Int) with scenarios {
-  compare_with_model(seed, zone_lines)
+const reset_lines: List<Text> = ["reset", "reset", "reset", "pick", "place"]
+
+test "whatever three callers send, the server agrees with a plain model" (seed: Int)
+    with scenarios {
+  compare_with_model(seed, plain_controls, basic_lines)
 }
 
-const reset_lines: List<Text> = ["reset", "reset", "reset", "pick", "place"]
+test "after any refusal, a strict caller changes nothing until it resumes" (seed: Int)
+    with scenarios {
+  compare_with_model(seed, strict_controls, halt_lines + plain_controls + basic_lines)
+}
+
+test "as zones come and go, the server agrees with the plain model" (seed: Int) with scenarios {
+  compare_with_model(seed, mixed_controls, zone_lines)
+}
 
 test "with resets among zones and parts, the server agrees with the plain model" (seed: Int)
     with scenarios {
-  compare_with_model(seed, zone_lines + reset_lines)
+  compare_with_model(seed, mixed_controls, zone_lines + reset_lines)
 }
