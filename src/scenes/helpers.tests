@@ -74,3 +74,5 @@ pub const mid = "zone mid shared -240 -480 240 480"
 // The left arm's home is in the first, and the right arm's is in the second.
 pub const back = "zone back shared -400 340 400 400"
 pub const front = "zone front shared -400 -400 400 -340"
+
+pub const top = "zone top shared -400 300 100 400"
