@@ -4,8 +4,9 @@ import tasks
 import server/scenarios { checkpoint, close, send_sigterm, wait, write_bytes }
 import ./scenes/helpers {
   accept, ask, back, brief, fields, front, listen, mid, refusal_of, reply_after, run_briefly,
-  run_program, send, state_of, top, with_both_arms,
+  run_program, send, state_of, with_both_arms,
 }
+import ./scenes/standoffs { face_to_face, left_at_home, left_shut_out, with_standoff }
 
 pub fn with_server(scenario: fn()) {
   scenarios.run(main, settings: ["--listen", "127.0.0.1:8090"], scenario)
@@ -256,18 +257,8 @@ test "a shutdown ends a wait" with scenarios {
   })
 }
 
-// Each arm stands in the other's way, and the left one waits to go where the right one is.
-fn with_left_waiting(control: Str = "control left", scenario: fn()) {
-  with_server(() => {
-    accept("left", [control, "move -60 100", "wait"])
-    accept("right", ["control right", "move 60 -100", "wait"])
-    expect fields(ask("left", "move 60 -100"), "state cause") == "state=waiting cause=arm"
-    scenario()
-  })
-}
-
 test "a caller that's in a wait hears of a deadlock, and can give way" with scenarios {
-  with_left_waiting(() => {
+  with_standoff(face_to_face, () => {
     expect write_bytes("left", "wait\ncancel\n", 3s).bytes().is_empty()
     expect ask("right", "move -60 100").starts_with("refused deadlock blocked_by=left ")
     status = ask("guest", "status left")
@@ -285,7 +276,7 @@ test "a caller that's in a wait hears of a deadlock, and can give way" with scen
 }
 
 test "a wait isn't upset if the other arm steps aside in time" with scenarios {
-  with_left_waiting(() => {
+  with_standoff(face_to_face, () => {
     expect ask("left", "wait") == ""
     replies = run_program("right", ["move -60 100", "home", "status left"])
     expect replies[0].starts_with("refused deadlock ")
@@ -297,7 +288,7 @@ test "a wait isn't upset if the other arm steps aside in time" with scenarios {
 
 test "a deadlock outlasts more refusals and that caller, and each wait gets two seconds"
     with scenarios {
-  with_left_waiting(() => {
+  with_standoff(face_to_face, () => {
     expect ask("left", "wait") == ""
     due = Clock.monotonic() + 2s
     expect ask("right", "move -60 100").starts_with("refused deadlock ")
@@ -320,7 +311,7 @@ test "a deadlock outlasts more refusals and that caller, and each wait gets two 
 }
 
 test "a deadlock ends when the waiting move is dropped" with scenarios {
-  with_left_waiting(() => {
+  with_standoff(face_to_face, () => {
     expect ask("right", "move -60 100").starts_with("refused deadlock ")
     if each(true, false) {
       accept("left", ["cancel"])
@@ -482,7 +473,7 @@ test "a control that's refused doesn't make a connection strict" with scenarios 
 }
 
 test "a deadlock halts a strict program in its wait, and its move goes on waiting" with scenarios {
-  with_left_waiting(control: "control left strict", () => {
+  with_standoff(face_to_face, strict: "left", () => {
     expect send("left", "wait\nhome\nwait\n") == ""
     due = Clock.monotonic() + 2s
     expect ask("right", "move -60 100").starts_with("refused deadlock ")
@@ -501,7 +492,7 @@ test "a deadlock halts a strict program in its wait, and its move goes on waitin
 }
 
 test "a waiting move still starts while its caller is halted" with scenarios {
-  with_left_waiting(control: "control left strict", () => {
+  with_standoff(face_to_face, strict: "left", () => {
     expect run_briefly("left", ["home", "wait"]) == ["refused busy", "refused halted after=busy"]
     accept("right", ["home"])
     wait(5s)
@@ -739,11 +730,11 @@ test "the other bend is tried if a shared zone blocks the preferred one" with sc
 }
 
 // Each arm stands in a shared zone of its own.
-fn with_a_zone_each(right_control: Str, scenario: fn()) {
-  with_server(() => {
-    accept("left", ["control left", "zone b shared -100 -350 100 -150"])
+fn with_a_zone_each(strict: Str? = none, scenario: fn()) {
+  with_both_arms(strict, () => {
+    accept("left", ["zone b shared -100 -350 100 -150"])
     accept("left", ["zone a shared -100 150 100 350", "move 0 200", "wait"])
-    accept("right", [right_control, "move 0 -200", "wait"])
+    accept("right", ["move 0 -200", "wait"])
     expect ask("guest", "zones")
       == "ok a=shared,-100,150,100,350,left b=shared,-100,-350,100,-150,right"
     expect refusal_of("left", mid) == "refused zone_in_use"
@@ -752,7 +743,7 @@ fn with_a_zone_each(right_control: Str, scenario: fn()) {
 }
 
 test "arms that want each other's shared zones are told of the deadlock" with scenarios {
-  with_a_zone_each("control right", () => {
+  with_a_zone_each(() => {
     expect fields(ask("left", "line -100 -150"), "state cause zone")
       == "state=waiting cause=zone zone=b"
     expect refusal_of("right", "line 100 150")
@@ -768,7 +759,7 @@ test "arms that want each other's shared zones are told of the deadlock" with sc
 }
 
 test "a keep-out zone halts a strict caller, and begins no deadlock" with scenarios {
-  with_a_zone_each("control right strict", () => {
+  with_a_zone_each(strict: "right", () => {
     fixture = "zone k keep_out 90 120 130 160"
     accept("right", [fixture])
     expect fields(ask("left", "line -100 -150"), "state cause zone")
@@ -896,7 +887,7 @@ test "only an idle arm is reset, and the move that waited for it starts at once"
 }
 
 test "a reset is a way out of a deadlock" with scenarios {
-  with_left_waiting(() => {
+  with_standoff(face_to_face, () => {
     expect ask("right", "move -60 100").starts_with("refused deadlock ")
     replies = run_program("right", ["reset", "status left"])
     expect replies[0].starts_with("ok arm=right ")
@@ -968,7 +959,7 @@ test "a reset ends a deadlock even if it makes no room, and the other arm goes o
 }
 
 test "a reset that's refused doesn't end a deadlock" with scenarios {
-  with_left_waiting(() => {
+  with_standoff(face_to_face, () => {
     accept("left", ["cancel", "zone post keep_out 510 -220 560 -170", "move 60 -100"])
     expect ask("right", "move -60 100").starts_with("refused deadlock ")
     expect ask("right", "reset").starts_with("refused keep_out zone=post ")
@@ -976,22 +967,13 @@ test "a reset that's refused doesn't end a deadlock" with scenarios {
   })
 }
 
-// The right arm stands in a shared zone over the left arm's home.
-fn with_left_shut_out(scenario: fn()) {
-  with_both_arms(() => {
-    accept("left", ["move -100 -200", "wait"])
-    accept("right", ["move 200 200", "wait", "move 80 320", "wait"])
-    accept("left", [top])
-    scenario()
-  })
-}
-
 test "both callers hear of a deadlock if a waiting arm keeps the other from a reset"
     with scenarios {
-  with_left_shut_out(() => {
+  with_both_arms(() => {
+    left_shut_out.take_places()
     blockage = "blocked_by=right zone=top near=-328,338"
     expect refusal_of("left", "reset") == "refused zone_in_use {blockage}"
-    expect fields(ask("right", "move -100 -150"), "state cause") == "state=waiting cause=arm"
+    left_shut_out.begin_waiting()
     expect refusal_of("left", "reset") == "refused deadlock {blockage}"
     expect state_of("left") == "state=idle at=-100,-200"
     expect fields(ask("guest", "status right"), "cause wants") == "cause=deadlock wants=-350,350"
@@ -1006,9 +988,10 @@ test "both callers hear of a deadlock if a waiting arm keeps the other from a re
 }
 
 test "a reset that's refused with keep_out or busy begins no deadlock" with scenarios {
-  with_left_shut_out(() => {
+  with_both_arms(() => {
+    left_shut_out.take_places()
     accept("left", ["zone k keep_out -580 200 -540 230"])
-    expect fields(ask("right", "move -100 -150"), "state") == "state=waiting"
+    left_shut_out.begin_waiting()
     expect ask("left", "reset").starts_with("refused keep_out zone=k ")
     expect fields(ask("guest", "status right"), "cause") == "cause=arm"
 
@@ -1017,16 +1000,8 @@ test "a reset that's refused with keep_out or busy begins no deadlock" with scen
   })
 }
 
-// The right arm waits for a zone that the left arm is in, at its home.
-fn wait_for_the_top() {
-  accept("left", [top])
-  accept("right", ["move 100 -100", "wait"])
-  expect fields(ask("right", "move 80 320"), "state cause") == "state=waiting cause=zone"
-}
-
 test "an arm that's already at home can't hide a deadlock with reset or home" with scenarios {
-  with_both_arms(() => {
-    wait_for_the_top()
+  with_standoff(left_at_home, () => {
     expect ask("right", "wait") == ""
     due = Clock.monotonic() + 2s
     expect ask("left", "move 100 -100").starts_with("refused deadlock ")
@@ -1043,7 +1018,7 @@ test "an arm that's already at home can't hide a deadlock with reset or home" wi
 
 test "a move to where the arm stands doesn't end a deadlock, but one of a millimeter does"
     with scenarios {
-  with_left_waiting(() => {
+  with_standoff(face_to_face, () => {
     expect ask("right", "move -60 100").starts_with("refused deadlock ")
     for line in ["move 60 -100", "move 60 -100 cw", "line 60 -100"] {
       replies = run_program("right", [line, "status left", "wait", "status left"])
@@ -1060,8 +1035,9 @@ test "a move to where the arm stands doesn't end a deadlock, but one of a millim
 
 test "a reset that only changes the bend ends a deadlock" with scenarios {
   with_both_arms(() => {
-    accept("left", [top, "move -350 350 ccw", "wait"])
-    wait_for_the_top()
+    accept("left", ["move -350 350 ccw", "wait"])
+    left_at_home.set_up()
+    expect fields(ask("guest", "status left"), "elbow") == "elbow=101.537"
     expect ask("left", "move 100 -100").starts_with("refused deadlock ")
     expect fields(ask("left", "reset"), "elbow") == "elbow=-101.537"
     expect fields(ask("guest", "status right"), "state cause") == "state=waiting cause=zone"

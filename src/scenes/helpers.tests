@@ -3,10 +3,14 @@
 import server/scenarios { write_bytes, write_bytes_until }
 import ../main { with_server }
 
-// Each of the connections "left" and "right" commands the arm of that name.
-pub fn with_both_arms(scenario: fn()) {
+// Each of the connections "left" and "right" commands the arm of that name. The one that's named as
+// `strict` halts at a refusal.
+pub fn with_both_arms(strict: Str? = none, scenario: fn()) {
   with_server(() => {
-    for side in ["left", "right"] { accept(side, ["control {side}"]) }
+    for side in ["left", "right"] {
+      accept(side, [if side == strict { "control {side} strict" } else { "control {side}" }])
+    }
+
     scenario()
   })
 }
@@ -74,5 +78,3 @@ pub const mid = "zone mid shared -240 -480 240 480"
 // The left arm's home is in the first, and the right arm's is in the second.
 pub const back = "zone back shared -400 340 400 400"
 pub const front = "zone front shared -400 -400 400 -340"
-
-pub const top = "zone top shared -400 300 100 400"
