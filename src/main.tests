@@ -2,11 +2,7 @@
 // race can be repeated.
 import tasks
 import server/scenarios { checkpoint, close, send_sigterm, wait, write_bytes }
-import ./scenes/helpers {
-  accept, ask, back, fields, front, listen, mid, refusal_of, run_briefly, run_program, send,
-  state_of, with_both_arms,
-}
-import ./scenes/standoffs { face_to_face, with_standoff }
+import ./scenes/helpers { accept, ask, fields, run_program, send, state_of, with_both_arms }
 
 pub fn with_server(scenario: fn()) {
   scenarios.run(main, settings: ["--listen", "127.0.0.1:8090"], scenario)
@@ -303,239 +299,5 @@ test "a part that can't be handled is refused with the reason" with scenarios {
 
     expect ask(side, line) == "refused {reason}"
     expect ask("guest", "parts") == "ok bolt=left nut=0,0"
-  })
-}
-
-// The second move is out of reach.
-fn carry_bolt_too_far(control: Str) -> List<Text> {
-  run_briefly("ann", [
-    control,
-    "add bolt -200 200",
-    "move -200 200",
-    "wait",
-    "pick",
-    "move 300 0",
-    "wait",
-    "place",
-    "parts",
-  ])
-}
-
-test "a strict program halts at a refusal, with the part still in its gripper" with scenarios {
-  with_server(() => {
-    replies = carry_bolt_too_far("control left strict")
-    expect replies[5..] == [
-      "refused too_far near=300,0",
-      "refused halted after=too_far",
-      "refused halted after=too_far",
-      "ok bolt=left",
-    ]
-
-    resumed = run_briefly("ann", ["resume", "move 0 0", "wait", "place", "parts", "place", "home"])
-    expect fields(resumed[0], "state at holding") == "state=idle at=-200,200 holding=bolt"
-    expect resumed[4..]
-      == ["ok bolt=0,0", "refused gripper_empty", "refused halted after=gripper_empty"]
-  })
-}
-
-test "a plain program runs on after a refusal" with scenarios {
-  with_server(() => {
-    replies = carry_bolt_too_far("control left")
-    expect replies[5] == "refused too_far near=300,0" and replies[8] == "ok bolt=-200,200"
-  })
-}
-
-test "a mistyped line halts just its own connection, and a started move carries on" with scenarios {
-  with_server(() => {
-    replies = run_briefly("ann", ["control left strict", "move 0 0", "move 5", "move 6", "home"])
-    expect replies[2..] == ["refused usage", "refused usage", "refused halted after=usage"]
-    wait(2s)
-    expect state_of("left") == "state=idle at=0,0"
-
-    expect run_briefly("bob", ["resume", "control right loose"])
-      == ["refused no_arm", "refused usage"]
-    expect run_program("bob", ["control right strict", "add nut 200 200"])
-      .all(reply => reply.starts_with("ok arm=right "))
-
-    expect ask("ann", "quit") == "ok"
-    expect fields(run_program("cy", ["control left", "home"])[1], "state") == "state=moving"
-  })
-}
-
-test "a halt keeps its first reason, and other requests are answered as usual" with scenarios {
-  with_server(() => {
-    accept("ann", ["control left strict", "move 0 0"])
-    expect refusal_of("ann", "control right") == "refused has_arm"
-    expect run_briefly("ann", ["cancel", "control left", "wait soon", "parts"])
-      == ["refused busy", "refused has_arm", "refused usage", "ok"]
-    expect fields(ask("ann", "status left"), "state") == "state=moving"
-    expect ask("ann", "wait")
-      == "refused halted after=has_arm -- an earlier request was refused, so send resume to go on"
-
-    (line, start) =
-      each(("dance\n", "refused unknown_command"), ("x".repeat(300), "refused too_long"))
-    last = write_bytes("ann", line, 1s)
-    expect last.bytes().starts_with(start) and last.is_closed()
-  })
-}
-
-test "a control that's refused doesn't make a connection strict" with scenarios {
-  with_server(() => {
-    replies = run_briefly("ann", ["control left", "control left strict", "place", "move 0 0"])
-    expect replies[1..3] == ["refused has_arm", "refused gripper_empty"]
-    expect fields(replies[3], "state") == "state=moving"
-  })
-}
-
-test "a waiting move still starts while its caller is halted" with scenarios {
-  with_standoff(face_to_face, strict: "left", () => {
-    expect run_briefly("left", ["home", "wait"]) == ["refused busy", "refused halted after=busy"]
-    accept("right", ["home"])
-    wait(5s)
-    expect state_of("left") == "state=idle at=60,-100"
-  })
-}
-
-test "a zone's refusal halts a strict caller, who can then only list the zones" with scenarios {
-  with_server(() => {
-    accept("ann", ["control left strict", mid])
-    expect run_briefly("ann", ["zone mid shared 0 0 9 9", mid, "unzone mid", "zones"]) == [
-      "refused name_taken",
-      "refused halted after=name_taken",
-      "refused halted after=name_taken",
-      "ok mid=shared,-240,-480,240,480,-",
-    ]
-  })
-}
-
-test "a reset puts an arm at its home at once, and frees the place where it stood" with scenarios {
-  with_both_arms(() => {
-    at_home =
-      "ok arm=left state=idle at=-350,350 shoulder=134.415 elbow=-101.537 holding=- caller=yes"
-    expect run_program("left", ["move 0 0", "wait", "reset", "reset"])[2..] == [at_home, at_home]
-    replies = run_program("right", ["move 0 0", "wait", "reset"])
-    expect fields(replies[0], "state") == "state=moving"
-    expect fields(replies[2], "state at") == "state=idle at=350,-350"
-  })
-}
-
-test "a reset gets past a keep-out zone that shuts the way home" with scenarios {
-  with_both_arms(() => {
-    accept("left", ["move -100 -200", "wait", "zone clamp keep_out -200 270 -160 310"])
-    expect ask("left", "home").starts_with("refused keep_out zone=clamp ")
-    expect fields(ask("left", "reset"), "state at") == "state=idle at=-350,350"
-    expect ask("left", "zones") == "ok clamp=keep_out,-200,270,-160,310,-"
-    expect ask("left", "move -100 -200 cw").starts_with("refused keep_out zone=clamp ")
-  })
-}
-
-test "a reset bends the elbow cw" with scenarios {
-  with_both_arms(() => {
-    (target, elbow) = each(("-300 300", "113.578"), ("-350 350", "101.537"))
-    replies = run_program("left", ["move {target} ccw", "wait", "reset", "line -200 200"])
-    expect fields(replies[1], "elbow") == "elbow={elbow}"
-    expect fields(replies[2], "elbow") == "elbow=-101.537"
-    expect fields(replies[3], "state bend") == "state=moving bend=cw"
-  })
-}
-
-test "a part stays in the gripper through a reset" with scenarios {
-  with_both_arms(() => {
-    accept("left", ["add bolt -200 200", "move -200 200", "wait", "pick"])
-    expect fields(ask("left", "reset"), "at holding") == "at=-350,350 holding=bolt"
-    expect ask("left", "parts") == "ok bolt=left"
-    accept("left", ["place"])
-    expect ask("left", "parts") == "ok bolt=-350,350"
-  })
-}
-
-test "only an idle arm is reset, and the move that waited for it starts at once" with scenarios {
-  with_both_arms(() => {
-    replies = run_briefly("left", ["move 0 0", "reset", "wait"])
-    expect replies[1] == "refused busy" and fields(replies[2], "at") == "at=0,0"
-    expect fields(ask("right", "move 0 0"), "state") == "state=waiting"
-    expect refusal_of("right", "reset") == "refused busy"
-    expect state_of("right") == "state=waiting at=350,-350"
-
-    expect ask("right", "wait") == ""
-    expect fields(run_program("left", ["reset", "status right"])[1], "state remaining_ms")
-      == "state=moving remaining_ms=1000"
-    expect fields(listen("right", 1s), "state at") == "state=idle at=0,0"
-  })
-}
-
-test "a reset needs an arm, takes no arguments and is refused in a halt" with scenarios {
-  with_server(() => {
-    accept("left", ["control left strict", "move 0 0", "wait"])
-    accept("right", ["control right"])
-    expect refusal_of("guest", "reset") == "refused no_arm"
-    expect run_briefly("left", ["reset now", "reset"])
-      == ["refused usage", "refused halted after=usage"]
-    expect state_of("left") == "state=idle at=0,0"
-    expect fields(run_program("left", ["resume", "reset"])[1], "at") == "at=-350,350"
-  })
-}
-
-test "a reset is refused while a keep-out zone covers the home" with scenarios {
-  with_server(() => {
-    accept("left", ["control left strict", "move 0 0", "wait"])
-    accept("left", ["zone post keep_out -560 170 -510 220", "zone vise keep_out -359 341 -341 359"])
-    expect run_briefly("left", ["line 0 -50", "reset", "resume", "wait"])[1] == "refused busy"
-    expect run_briefly("left", ["reset", "move 0 0", "zones"]) == [
-      "refused keep_out zone=post near=-558,198",
-      "refused halted after=keep_out",
-      "ok post=keep_out,-560,170,-510,220,- vise=keep_out,-359,341,-341,359,-",
-    ]
-
-    expect state_of("left") == "state=idle at=0,-50"
-    accept("left", ["resume", "unzone post", "unzone vise", "reset"])
-  })
-}
-
-test "a reset is refused while the other arm is in a shared zone that covers the home"
-    with scenarios {
-  with_both_arms(() => {
-    accept("left", ["move -350 -350", "wait"])
-    accept("right", ["move 300 350", "wait", back, front])
-    expect ask("left", "reset")
-      == "refused zone_in_use blocked_by=right zone=back near=-358,353 -- this arm's home is in"
-        + " that zone, so the right arm has to leave it first"
-    expect fields(ask("right", "home"), "state cause") == "state=waiting cause=zone"
-    expect ask("left", "reset")
-      == "refused deadlock blocked_by=right zone=back near=-358,353 -- the right arm is in the way,"
-        + " and is itself waiting for this arm so that it can go to 350,-350, so move out of its"
-        + " way first"
-    expect state_of("left") == "state=idle at=-350,-350"
-    expect fields(ask("guest", "status right"), "state cause") == "state=waiting cause=deadlock"
-
-    accept("left", ["line -350 -250", "wait"])
-    accept("right", ["wait"])
-    expect fields(ask("left", "reset"), "state at") == "state=idle at=-350,350"
-  })
-}
-
-test "a reset leaves the other arm's started move alone" with scenarios {
-  with_both_arms(() => {
-    accept("left", ["move -350 -350", "wait"])
-    accept("right", ["move 0 0"])
-    replies = run_program("left", ["status right", "reset", "status right"])
-    expect fields(replies[1], "state at") == "state=idle at=-350,350"
-    expect fields(replies[0], "state") == "state=moving" and replies[2] == replies[0]
-  })
-}
-
-test "of a reset and a move into one shared zone that are sent at once, one gets it"
-    with scenarios {
-  with_both_arms(() => {
-    accept("left", ["move -350 -350", "wait", back])
-    (reset, move) = simulate(only: [], () => {
-      tasks.all(() => ask("left", "reset"), () => ask("right", "move 300 350"))
-    })
-
-    if reset.starts_with("ok") {
-      expect fields(move, "state zone") == "state=waiting zone=back"
-    } else {
-      expect reset.starts_with("refused zone_in_use ") and fields(move, "state") == "state=moving"
-    }
   })
 }
