@@ -1,5 +1,4 @@
-// What the scenes in this folder share. Each runs the real main on a simulated network and clock,
-// so a wait takes no time and a race can be repeated.
+// What the scenes share: ways to send lines and to read their replies, and a few zones.
 import server/scenarios { write_bytes, write_bytes_until }
 import ../main { with_server }
 
