@@ -1,10 +1,9 @@
-// The replies to a `wait` in random deadlocks, compared with a model that shares no code with the
-// server.
+// The replies to a `wait` in random deadlocks, compared with a plain model.
 import random
 import tasks
 import server/scenarios { close, write_bytes }
-import ../layout { Point, Rectangle, Side }
-import ../samples { point }
+import ../layout { Point, Side }
+import ../samples { point, rectangle }
 import ./helpers { ask }
 import ./standoffs { Standoff, face_to_face, left_at_home, left_shut_out, with_standoff }
 
@@ -19,28 +18,26 @@ type Step =
 const step_ms = 600  // Two seconds isn't a whole number of steps, so a step never races a reply.
 const last_ms = 9000
 
-// Returns the same standoff and steps with the cell turned halfway around, which swaps the arms.
-fn turned(standoff: Standoff, steps: [Step]) -> (Standoff, List<Step>) {
-  swapped = Standoff {
+// Returns the same standoff with the cell turned halfway around, which swaps the arms.
+fn turned(standoff: Standoff) -> Standoff {
+  Standoff {
     ..standoff,
     blocker: standoff.blocker.other(),
     place: opposite(standoff.place),
     way_in: standoff.way_in.map(opposite),
     wanted: opposite(standoff.wanted),
-    zone: standoff.zone.map(zone => Rectangle {
-      low: opposite(zone.high),
-      high: opposite(zone.low),
-    }),
+    zone: standoff.zone.map(
+      zone => rectangle(-zone.high.x, -zone.high.y, -zone.low.x, -zone.low.y)
+    ),
   }
+}
 
-  (
-    swapped,
-    steps.map(step => match step {
-      :insist(command, x, y) => Step.insist(command, -x, -y)
-      :go(command, x, y) => Step.go(command, -x, -y)
-      :overreach | :cancel | :reconnect => step
-    }),
-  )
+fn Step.turned(self) -> Step {
+  match self {
+    :insist(command, x, y) => :insist(command, -x, -y)
+    :go(command, x, y) => :go(command, -x, -y)
+    :overreach | :cancel | :reconnect => self
+  }
 }
 
 fn opposite(place: Point) -> Point { point(-place.x, -place.y) }
@@ -101,12 +98,9 @@ fn model_wait(
 fn compare_wait_with_model(seed: Int, given: Standoff, moves: List<Step>) {
   var rng = random.new(seed)
   waiter: Side = if rng.below(2) == 0 { :left } else { :right }
-  (standoff, own_moves) = if given.blocker == waiter {
-    turned(given, moves)
-  } else {
-    (given, moves)
-  }
-
+  is_turned = given.blocker == waiter
+  standoff = if is_turned { turned(given) } else { given }
+  own_moves = moves.map(step => if is_turned { step.turned() } else { step })
   choices = own_moves + [:overreach, :cancel, :reconnect]
   steps = List.filled_by(10, _ => copy choices[rng.below(choices.size)])
   start_ms = rng.below(6) * step_ms + step_ms / 2
