@@ -94,6 +94,16 @@ test "an argument that isn't UTF-8 is explained too, and the caller keeps its ar
   })
 }
 
+test "a line may have 256 bytes, not counting its ending" with scenarios {
+  with_server(() => {
+    ending = each("\n", "\r\n")
+    expect send("ann", "parts".pad_end(256) + ending) == "ok"
+
+    last = write_bytes("ann", "parts".pad_end(257) + ending, 1s)
+    expect last.bytes().starts_with("refused too_long ") and last.is_closed()
+  })
+}
+
 test "a shutdown doesn't wait for an idle caller" with scenarios {
   with_server(() => {
     accept("ann", ["control left"])

@@ -138,6 +138,23 @@ test "a deadlock halts a strict program in its wait, and its move goes on waitin
   })
 }
 
+test "a refused reset halts a strict caller, and its deadlock goes on after that caller quits"
+    with scenarios {
+  with_both_arms(strict: "left", () => {
+    left_shut_out.take_places()
+    blockage = "blocked_by=right zone=top near=-328,338"
+    expect run_briefly("left", ["reset", "reset"])
+      == ["refused zone_in_use {blockage}", "refused halted after=zone_in_use"]
+
+    accept("left", ["resume"])
+    left_shut_out.begin_waiting()
+    expect run_briefly("left", ["reset", "reset", "quit"])
+      == ["refused deadlock {blockage}", "refused halted after=deadlock", "ok"]
+    expect brief(reply_after(2s, "right", "wait"))
+      == "refused deadlock blocked_by=left near=-98,-28 wants=-350,350"
+  })
+}
+
 test "a deadlock outlasts more refusals and that caller, and each wait gets two seconds"
     with scenarios {
   with_standoff(face_to_face, () => {
@@ -249,6 +266,23 @@ test "a reset of a millimeter ends a deadlock, though the other arm has to go on
     accept("left", ["reset"])
     expect fields(reply_after(3s, "right", "wait 3000"), "state to cause zone")
       == "state=waiting to=300,350 cause=zone zone=back"
+  })
+}
+
+test "handling parts doesn't end a deadlock, but a move that only changes the bend does"
+    with scenarios {
+  with_standoff(face_to_face, () => {
+    expect ask("right", "move -60 100").starts_with("refused deadlock ")
+    for line in ["add a 60 -100", "pick", "place", "remove a", "resume"] {
+      accept("right", [line])
+      expect fields(ask("guest", "status left"), "cause wants") == "cause=deadlock wants=-60,100"
+    }
+
+    expect fields(ask("right", "move 60 -100 ccw"), "state to bend")
+      == "state=moving to=60,-100 bend=ccw"
+    expect fields(ask("guest", "status left"), "cause") == "cause=path"
+    accept("right", ["wait"])
+    expect fields(ask("guest", "status left"), "cause") == "cause=arm"
   })
 }
 

@@ -1,7 +1,9 @@
 // How a refusal halts a strict connection.
 import server/scenarios { wait, write_bytes }
 import ../main { with_server }
-import ./helpers { accept, ask, fields, mid, refusal_of, run_briefly, run_program, state_of }
+import ./helpers {
+  accept, ask, fields, mid, refusal_of, run_briefly, run_program, state_of, with_both_arms,
+}
 import ./standoffs { face_to_face, with_standoff }
 
 // The second move is out of reach.
@@ -69,6 +71,14 @@ test "a zone's refusal halts a strict caller, who can then only list the zones" 
       "refused halted after=name_taken",
       "ok mid=shared,-240,-480,240,480,-",
     ]
+  })
+}
+
+test "a zone that's too near a base halts a strict caller" with scenarios {
+  with_both_arms(strict: "left", () => {
+    expect run_briefly("left", ["zone mid shared -312 -480 240 480", "move 0 0"])
+      == ["refused covers_base arm=left", "refused halted after=covers_base"]
+    accept("left", ["resume", "zone mid shared -311 -480 240 480"])
   })
 }
 

@@ -1,7 +1,7 @@
 // Adding, carrying and removing parts.
 import tasks
 import server/scenarios { close }
-import ./helpers { accept, ask, fields, run_program, with_both_arms }
+import ./helpers { accept, ask, fields, refusal_of, run_program, with_both_arms }
 
 test "one arm hands a part to the other across the table" with scenarios {
   with_both_arms(() => {
@@ -27,6 +27,28 @@ test "a gripper doesn't open or close until its arm is idle" with scenarios {
     replies_holding = run_program("left", ["wait", "home", "wait", "pick", "move 0 0", "place"])
     expect replies_holding[5].starts_with("refused busy")
     expect ask("guest", "parts") == "ok bolt=left"
+  })
+}
+
+test "a part can be put down at the table's edge, but not a millimeter over it" with scenarios {
+  with_both_arms(() => {
+    accept("left", ["add bolt -350 350", "pick", "move -350 381", "wait"])
+    expect refusal_of("left", "place") == "refused off_table"
+    expect ask("left", "parts") == "ok bolt=left"
+    accept("left", ["line -350 380", "wait", "place"])
+    expect ask("left", "parts") == "ok bolt=-350,380"
+  })
+}
+
+test "parts can be added during a move, and are listed in ASCII order" with scenarios {
+  with_both_arms(() => {
+    accept("left", ["move 0 0"])
+    for part in ["a 0 0", "B 100 0", "_ 200 0", "9 300 0", "10 400 0"] {
+      expect ask("left", "add {part}").starts_with("ok arm=left state=moving ")
+    }
+
+    expect refusal_of("left", "remove b") == "refused no_part"
+    expect ask("left", "parts") == "ok 10=400,0 9=300,0 B=100,0 _=200,0 a=0,0"
   })
 }
 
