@@ -10,6 +10,8 @@ import unix
 
 fn main() {
   port = settings.port("PORT") else panic("PORT isn't set")
+  start_wrongly(port)
+  close_in_the_middle_of_a_line(port)
   close_after_sending(port)
   compete_for_arms_and_parts(port)
   take_turns_in_the_middle(port)
@@ -129,6 +131,32 @@ fn fill_with_zones(caller: net.Conn) {
 
   _ = ask(caller, "zone extra shared 0 0 1 1", "refused too_many_zones")
   if ask(caller, "zones", "ok ").count("=") != 32 { panic("a zone isn't listed") }
+}
+
+// A server that can't start says so by its exit code, and doesn't disturb one that has.
+fn start_wrongly(port: net.Port) {
+  for arguments in [List<Text>(), ["--listen", "nonsense"]] {
+    run = exec.run(server_command(arguments), timeout: 10s)
+    if run.status is not :exited(2) { panic("{arguments} didn't exit with 2") }
+    if not run.error.contains("--listen") { panic("{arguments} got {run.error.utf8_lossy()}") }
+  }
+
+  with_server(port, () => {
+    run = exec.run(server_command(["--listen", "127.0.0.1:{port}"]), timeout: 10s)
+    if run.status is not :exited(1) { panic("a second server on the port didn't exit with 1") }
+    _ = ask(connect(port), "status left")
+  })
+}
+
+// A last line with no newline may have been cut short, so it's dropped.
+fn close_in_the_middle_of_a_line(port: net.Port) {
+  with_server(port, () => {
+    caller = connect(port)
+    caller.add("control left\nadd a 0 0\nadd b 100 0".bytes)
+    Net.shutdown(caller)
+    expect_last_replies(caller, List.filled(2, "ok arm=left "))
+    _ = ask(connect(port), "parts", "ok a=0,0\n")
+  })
 }
 
 // A program whose sending side is closed gets past a wait with nothing to wait for, and ends at the
