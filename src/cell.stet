@@ -1,7 +1,8 @@
 // The state that all callers share. Nothing here waits or reads the clock.
 import ./arm { Arm }
 import ./layout { Point, Side }
-import ./parts { Name, Parts, can_pick, has_room_at, only_changed, was_picked, was_placed }
+import ./name { Name }
+import ./parts { Parts, can_pick, has_room_at, only_changed, was_picked, was_placed }
 import ./plan { Goal, allowed_options }
 import ./refusal { Refusal }
 import ./traffic {

@@ -1,17 +1,13 @@
 // The parts, and where each one is. The arms pass above the table, so a part is never in their way,
 // and one that's held fits inside its gripper's outline.
 import ./layout { Point, Side }
+import ./name { Name }
 import ./refusal { Refusal }
 
 const table_half_width = 600
 const table_half_depth = 400
 const part_radius = 20
 const grasp_distance = 10  // A gripper can take a part whose center is this close to its own.
-
-pub const max_name_size = 32
-
-pub type Name = Text
-  where 1 <= it.size <= max_name_size, it.bytes.all(c => c.is_letter() or c.is_digit() or c == '_')
 
 // A part has one Place, so it can't be both held and on the table, or in both grippers.
 pub type Place = table(Point) | gripper(Side)

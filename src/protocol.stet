@@ -2,7 +2,7 @@
 import ./cell { Command }
 import ./kinematics { Bend }
 import ./layout { Coordinate, Point, Rectangle, Side, max_coordinate }
-import ./parts { Name, max_name_size }
+import ./name { Name, max_name_size }
 import ./plan { Goal, Route }
 import ./zones { Kind, Zone }
 

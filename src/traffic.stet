@@ -6,7 +6,7 @@ import ./area { are_apart, covers, enters }
 import ./arm { Arm, first_clear, stays_out, waits_only_for }
 import ./kinematics { Pose }
 import ./layout { Point, Side }
-import ./parts { Name }
+import ./name { Name }
 import ./plan { Goal, allowed_options }
 import ./refusal { Blockage, Refusal }
 import ./sweep {

@@ -1,7 +1,7 @@
 // The rectangles that the arms take turns in, or keep out of.
 import ./area { Area, are_apart, enters }
 import ./layout { Point, Rectangle, Side }
-import ./parts { Name }
+import ./name { Name }
 import ./refusal { Blockage, Refusal }
 
 pub const max_zones = 32
