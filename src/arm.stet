@@ -1,11 +1,12 @@
 // One arm over time. It stands, waits for room to move, or follows a path.
 import ./area { Area, are_apart, covers }
+import ./clearance { blockage_by_arm, is_clear, keeps_out, share_no_zone }
 import ./kinematics { Pose, Stance, bends }
 import ./layout { Side }
 import ./plan { Goal, allowed_options, serves }
 import ./refusal { Blockage }
 import ./sweep { Move, footprint, has_room_for, is_footprint }
-import ./zones { Zones, is_clear, keeps_out, share_no_zone }
+import ./zones { Zones }
 
 pub type Activity =
   | idle
@@ -85,15 +86,14 @@ pub fn Arm.blockage(self, obstacle: Area, zones: Zones) -> Blockage? {
   claim (result is not none) == (@activity is :waiting(..))
 
   :waiting(_, options) = @activity else return none
-  zones.blockage(options[0].swept, obstacle) else panic("an arm is waiting for nothing")
+  blockage_by_arm(options[0].swept, obstacle, zones) else panic("an arm is waiting for nothing")
 }
 
-// Whether the arm is in no keep-out zone, and isn't waiting to enter one.
-pub spec fn stays_out(arm: Arm, zones: Zones) -> Bool {
-  keeps_out(arm.reserved, zones)
-    and if arm.activity is :waiting(_, options) {
-      every move in options { keeps_out(move.swept, zones) }
-    }
+// An arm never waits to enter a keep-out zone.
+pub spec fn has_allowed_options(arm: Arm, zones: Zones) -> Bool {
+  if arm.activity is :waiting(_, options) {
+    every move in options { keeps_out(move.swept, zones) }
+  }
 }
 
 // Plans a move, which waits until `start_if_clear` starts it.
@@ -123,7 +123,10 @@ pub fn Arm.start_if_clear(edit self, obstacle: Area, zones: Zones, now: Monotoni
     share_no_zone(@reserved, obstacle, zones)
   }
 
-  claim if stays_out(old self, zones) { stays_out(self, zones) }
+  claim if keeps_out(old @reserved, zones) and has_allowed_options(old self, zones) {
+    keeps_out(@reserved, zones) and has_allowed_options(self, zones)
+  }
+
   claim if old @activity is :waiting(goal, options)
       and first_clear(options, obstacle, zones) is some(move) {
     @activity == :moving(goal, move, now) and @stance == old @stance
@@ -132,7 +135,8 @@ pub fn Arm.start_if_clear(edit self, obstacle: Area, zones: Zones, now: Monotoni
   }
 
   :waiting(goal, options) = @activity else return
-  move = options.first_where(option => zones.blockage(option.swept, obstacle) is none) else return
+  move = options.first_where(option => blockage_by_arm(option.swept, obstacle, zones) is none)
+    else return
   @reserved.edit_value(reserved => reserved.add(move.swept))
   @activity = :moving(goal, copy move, now)
 }

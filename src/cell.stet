@@ -1,5 +1,6 @@
 // The state that all callers share. Nothing here waits or reads the clock.
 import ./arm { Arm }
+import ./clearance { keeps_out }
 import ./layout { Point, Side }
 import ./name { Name }
 import ./parts { Parts, can_pick, has_room_at, only_changed, was_picked, was_placed }
@@ -9,7 +10,7 @@ import ./traffic {
   Deadlock, Traffic, can_add_zone, can_move, can_reset, deadlock_after, deadlock_after_reset,
   has_set_out, has_waiting_move, keeps_time, was_reset, was_zoned,
 }
-import ./zones { Zone, keeps_out }
+import ./zones { Zone }
 
 pub type Cell { pub readonly traffic: Traffic, pub readonly parts: Frozen<Parts>, taken: Set<Side> }
   // Only a command changes a part or a zone, and only joining or leaving changes who has an arm.

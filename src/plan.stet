@@ -1,10 +1,11 @@
 // Turns what a caller asks for into the moves that would do it.
+import ./clearance { blockage_by_keep_out, keeps_out }
 import ./kinematics { Bend, Stance, can_reach, home_bend }
 import ./layout { Point, Side }
 import ./path { Path, can_follow_line }
 import ./refusal { Refusal }
 import ./sweep { Move }
-import ./zones { Zones, keeps_out }
+import ./zones { Zones }
 
 pub type Route =
   | joints(Bend?)  // With none, the cell chooses the bend.
@@ -77,10 +78,11 @@ pub fn allowed_options(from: Stance, goal: Goal, zones: Zones) -> List<Move> {
   }
 
   moves = options(from, goal)
-  allowed = moves.filter(move => zones.keep_out_met(move.swept) is none)
+  allowed = moves.filter(move => blockage_by_keep_out(move.swept, zones) is none)
   if allowed.is_empty() {
-    met = zones.keep_out_met(moves[0].swept) else panic("a move was left out for nothing")
-    fail Refusal.keep_out(met.zone, met.near)
+    blockage =
+      blockage_by_keep_out(moves[0].swept, zones) else panic("a move was left out for nothing")
+    fail Refusal.keep_out(blockage)
   }
 
   allowed

@@ -1,8 +1,9 @@
 // Why the cell can refuse a command. A refusal never changes an arm, a part or a zone.
 import ./layout { Point, Side }
+import ./name { Name }
 
-// Where a move would run into the other arm, or into a shared `zone` that the other arm is in.
-pub data Blockage { near: Point, zone: Text? }
+// Where a move would run into a `zone` that it may not enter, or else into the other arm.
+pub data Blockage { near: Point, zone: Name? }
 
 pub type Refusal =
   | arm_taken(Side)
@@ -15,7 +16,7 @@ pub type Refusal =
   | shoulder_limit(Point)
   | elbow_flip(Point)
   | busy  // The arm is moving, or waiting to.
-  | keep_out(zone: Text, near: Point)
+  | keep_out(Blockage)
   // The other arm is in the way, and is itself waiting to go to `wanted`.
   | deadlock(other: Side, blockage: Blockage, wanted: Point)
   // The same, as the caller that's waiting hears it. The other arm was refused a move to `wanted`.

@@ -29,7 +29,7 @@ pub fn refused(refusal: Refusal) -> Text {
     :shoulder_limit(point) => "shoulder_limit near={point} -- the shoulder can't turn that far"
     :elbow_flip(point) => "elbow_flip near={point} -- the elbow would have to flip, so use move"
     :busy => "busy -- the arm hasn't finished its move"
-    :keep_out(zone, near) => "keep_out zone={zone} near={near} -- the arm would enter that zone"
+    :keep_out(blockage) => "keep_out {locate(blockage)} -- the arm would enter that zone"
     :deadlock(other, blockage, wanted) => "deadlock {blocked_by(other, blockage)} -- the"
       + " {other.name} arm is in the way, and is itself waiting for this arm so that it can go to"
       + " {wanted}, so move out of its way first"
@@ -55,9 +55,13 @@ pub fn refused(refusal: Refusal) -> Text {
   }
 }
 
+fn locate(blockage: Blockage) -> Text {
+  zone = if blockage.zone is some(name) { "zone={name} " } else { "" }
+  "{zone}near={blockage.near}"
+}
+
 fn blocked_by(other: Side, blockage: Blockage) -> Text {
-  zone = if blockage.zone is some(name) { " zone={name}" } else { "" }
-  "blocked_by={other.name}{zone} near={blockage.near}"
+  "blocked_by={other.name} {locate(blockage)}"
 }
 
 fn explain_deadlock(other: Side, wanted: Point) -> Text {

@@ -3,7 +3,8 @@
 // No timer runs. `advance` replays the arrivals up to a given time, and starts a waiting move at
 // the very moment that its way cleared, so the outcome doesn't depend on when it's called.
 import ./area { are_apart, covers, enters }
-import ./arm { Arm, first_clear, stays_out, waits_only_for }
+import ./arm { Arm, first_clear, has_allowed_options, waits_only_for }
+import ./clearance { blockage_by_arm, blockage_by_keep_out, is_clear, keeps_out, share_no_zone }
 import ./kinematics { Pose }
 import ./layout { Point, Side }
 import ./name { Name }
@@ -12,9 +13,7 @@ import ./refusal { Blockage, Refusal }
 import ./sweep {
   Move, apart_is_clear, are_clear, covers_common_reach, is_within_reach, sweep_is_within_reach,
 }
-import ./zones {
-  Zone, Zones, covers_a_base, is_clear, is_respected, keeps_out, share_no_zone, was_set,
-}
+import ./zones { Zone, Zones, covers_a_base, is_respected, was_set }
 
 // The arm on `waiter` is waiting for the other, and keeps that one from going to `wants`.
 pub data Deadlock { waiter: Side, since: MonotonicTime, wants: Point }
@@ -30,7 +29,8 @@ pub type Traffic {
   claim are_apart(@left.reserved, @right.reserved)
   claim share_no_zone(@left.reserved, @right.reserved, @zones)
   claim every _, zone in @zones.named { not covers_a_base(zone) }
-  claim stays_out(@left, @zones) and stays_out(@right, @zones)
+  claim keeps_out(@left.reserved, @zones) and keeps_out(@right.reserved, @zones)
+  claim has_allowed_options(@left, @zones) and has_allowed_options(@right, @zones)
   claim waits_only_for(@left, @right.reserved, @zones)
   claim waits_only_for(@right, @left.reserved, @zones)
   claim not (@left.activity is :waiting(..) and @right.activity is :waiting(..))
@@ -368,8 +368,11 @@ pub fn Traffic.reset(edit self, side: Side) {
   if @arm(side).activity is not :idle { fail Refusal.busy }
   arm = Arm.at_home(side)
   var other = copy @arm(side.other())
-  if @zones.keep_out_met(arm.reserved) is some(met) { fail Refusal.keep_out(met.zone, met.near) }
-  if @zones.blockage(arm.reserved, other.reserved) is some(blockage) {
+  if blockage_by_keep_out(arm.reserved, @zones) is some(blockage) {
+    fail Refusal.keep_out(blockage)
+  }
+
+  if blockage_by_arm(arm.reserved, other.reserved, @zones) is some(blockage) {
     if blockage.zone is none { panic("an arm has reached the other's home") }
     :waiting(wanted, _) = other.activity else fail Refusal.home_in_use(side.other(), blockage)
     @deadlock = @next_deadlock(side, side.home)

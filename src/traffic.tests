@@ -110,7 +110,7 @@ test "a reset doesn't put any of an arm in a keep-out zone" {
   traffic.add_zone("post", Zone { kind: :keep_out, bounds })
   traffic.go(:right, 0, 0)
   before = copy traffic
-  expect traffic.reset(:left) fails :keep_out("post", _)
+  expect traffic.reset(:left) fails :keep_out(Blockage { zone: "post", .. })
   expect traffic == before
 }
 

@@ -1,8 +1,8 @@
 // The rectangles that the arms take turns in, or keep out of.
-import ./area { Area, are_apart, enters }
+import ./area { Area, enters }
 import ./layout { Point, Rectangle, Side }
 import ./name { Name }
-import ./refusal { Blockage, Refusal }
+import ./refusal { Refusal }
 
 pub const max_zones = 32
 pub const base_clearance = 38  // in millimeters: half an arm's width, and the margin of 13
@@ -85,68 +85,4 @@ pub fn Zones.without(self, name: Name) -> Zones {
   var named = copy @named
   if named.swap_remove(name) is none { fail Refusal.no_zone }
   Zones { named }
-}
-
-// Where a move's sweep meets a zone.
-pub data Meeting { zone: Name, near: Point }
-
-// Of the zones that `swept` meets and that are in its way, this returns the first by name.
-fn Zones.first_met(self, swept: Area, is_in_way: pure fn(Zone) -> Bool) -> Meeting? {
-  claim (result is none)
-    == every _, zone in @named { not (is_in_way(zone) and enters(swept, zone.bounds)) }
-  claim if result is some(met) {
-    @named.get(met.zone) is some(zone) and is_in_way(zone) and enters(swept, zone.bounds)
-  }
-
-  claim if result is some(met) {
-    every name, zone in @named {
-      if is_in_way(zone) and enters(swept, zone.bounds) { met.zone <= name }
-    }
-  }
-
-  var first: Meeting? = none
-  for name, zone in @named {
-    if first is some(earlier) and earlier.zone < name { continue }
-    if is_in_way(zone) and swept.meeting_point(zone.bounds) is some(near) {
-      first = Meeting { zone: name, near }
-    }
-  }
-
-  first
-}
-
-pub spec fn keeps_out(area: Area, zones: Zones) -> Bool {
-  every _, zone in zones.named {
-    if zone.kind is :keep_out { not enters(area, zone.bounds) }
-  }
-}
-
-pub fn Zones.keep_out_met(self, swept: Area) -> Meeting? {
-  claim (result is none) == keeps_out(swept, self)
-
-  @first_met(swept, zone => zone.kind is :keep_out)
-}
-
-pub spec fn share_no_zone(a: Area, b: Area, zones: Zones) -> Bool {
-  every _, zone in zones.named {
-    if zone.kind is :shared { not (enters(a, zone.bounds) and enters(b, zone.bounds)) }
-  }
-}
-
-// Whether an arm may sweep one area while the other arm has reserved `obstacle`.
-pub spec fn is_clear(swept: Area, obstacle: Area, zones: Zones) -> Bool {
-  are_apart(swept, obstacle) and share_no_zone(swept, obstacle, zones)
-}
-
-// Returns what keeps an arm from sweeping an area. A shared zone comes before the other arm itself.
-pub fn Zones.blockage(self, swept: Area, obstacle: Area) -> Blockage? {
-  claim (result is none) == is_clear(swept, obstacle, self)
-  claim (result?.zone is none) == share_no_zone(swept, obstacle, self)
-
-  if @first_met(swept, zone => zone.kind is :shared and obstacle.meets(zone.bounds)) is some(met) {
-    return Blockage { near: met.near, zone: met.zone }
-  }
-
-  if not swept.overlaps(obstacle) { return none }
-  Blockage { near: swept.overlap_point(obstacle) else panic("the areas don't overlap"), zone: none }
 }
