@@ -1,0 +1,83 @@
+// When a deadlock begins, goes on and ends.
+part of traffic
+
+// The arm on `waiter` is waiting for the other, and keeps that one from going to `wants`.
+pub data Deadlock { waiter: Side, since: MonotonicTime, wants: Point }
+
+// Returns the deadlock in which the arm on `side` is the one that's waiting.
+pub fn Traffic.deadlock_of(self, side: Side) -> Deadlock? {
+  if @deadlock?.waiter == side { @deadlock } else { none }
+}
+
+// Returns the deadlock that begins or goes on when the arm on `side` is kept from going to `wants`.
+fn Traffic.next_deadlock(self, side: Side, wants: Point) -> Deadlock {
+  Deadlock { waiter: side.other(), since: @deadlock?.since else @now, wants }
+}
+
+// Whether one arm is waiting for the other, which is staying where it is.
+spec fn is_held_up(waiter: Arm, other: Arm, zones: Zones) -> Bool {
+  waiter.activity is :waiting(..)
+    and if other.activity is :moving(_, move, _) {
+      move.path.to == other.stance and waits_only_for(waiter, move.at_end, zones)
+    }
+}
+
+// Whether the move would end where the arm already stands, with the bend that it already has.
+spec fn goes_nowhere(arm: Arm, other: Arm, zones: Zones, goal: Goal) -> Bool {
+  allowed_options(arm.stance, goal, zones) returns options
+    and first_clear(options, other.reserved, zones) is some(move)
+    and move.path.to.point == arm.stance.point
+    and move.path.to.bend == arm.stance.bend
+}
+
+// The deadlock once an arm that's waiting has kept the one on `side` from going to `wants`.
+spec fn deadlock_over(before: Traffic, side: Side, wants: Point) -> Deadlock {
+  since = if before.deadlock is some(earlier) { earlier.since } else { before.now }
+  Deadlock { waiter: side.other(), since, wants }
+}
+
+// The deadlock after the arm on `side` has asked for a move. One begins with a move that's refused
+// only because both arms would be left waiting, and ends if the refused arm sets off for another
+// place or bend.
+pub spec fn deadlock_after(before: Traffic, side: Side, goal: Goal) -> Deadlock? {
+  arm = before.arm(side)
+  other = before.arm(side.other())
+  if arm.activity is not :idle
+      or (allowed_options(arm.stance, goal, before.zones) fails)
+      or goes_nowhere(arm, other, before.zones, goal) {
+    return before.deadlock
+  }
+
+  if can_move(arm, other, before.zones, goal) { return none }
+  deadlock_over(before, side, goal.target)
+}
+
+// The deadlock after the arm on `side` has asked for a reset, which counts as a move to its home.
+pub spec fn deadlock_after_reset(before: Traffic, side: Side) -> Deadlock? {
+  arm = before.arm(side)
+  if can_reset(before, side) {
+    return if arm.stance.point == side.home and arm.stance.bend == :cw {
+      before.deadlock
+    } else {
+      none
+    }
+  }
+
+  if arm.activity is :idle
+      and keeps_out(Arm.at_home(side).reserved, before.zones)
+      and before.arm(side.other()).activity is :waiting(..) {
+    return deadlock_over(before, side, side.home)
+  }
+
+  before.deadlock
+}
+
+// Whether the only shared zone, under one name or several, covers all that both arms can reach.
+spec fn shares_the_middle(zones: Zones) -> Bool {
+  opaque
+  any _, middle in zones.named {
+    middle.kind is :shared and covers_common_reach(middle.bounds) and every _, zone in zones.named {
+      if zone.kind is :shared { zone.bounds == middle.bounds }
+    }
+  }
+}
