@@ -1,16 +1,15 @@
 // The state that all callers share. Nothing here waits or reads the clock.
 import ./arm { Arm }
-import ./clearance { keeps_out }
+import ./command { Command, home_goal }
 import ./layout { Point, Side }
 import ./name { Name }
 import ./parts { Parts, can_pick, has_room_at, only_changed, was_picked, was_placed }
-import ./plan { Goal, allowed_options }
+import ./plan { Goal }
 import ./refusal { Refusal }
 import ./traffic {
-  Deadlock, Traffic, can_add_zone, can_move, can_reset, deadlock_after, deadlock_after_reset,
-  has_set_out, has_waiting_move, keeps_time, was_reset, was_zoned,
+  Traffic, can_add_zone, can_move, can_reset, deadlock_after, deadlock_after_withdrawal,
+  has_set_out, has_waiting_move, keeps_deadlock, keeps_time, target_if_alone, was_reset, was_zoned,
 }
-import ./zones { Zone }
 
 pub type Cell { pub readonly traffic: Traffic, pub readonly parts: Frozen<Parts>, taken: Set<Side> }
   // Only a command changes a part or a zone, and only joining or leaving changes who has an arm.
@@ -33,18 +32,6 @@ pub type Cell { pub readonly traffic: Traffic, pub readonly parts: Frozen<Parts>
 spec fn stays_put(before: Arm, after: Arm, now: MonotonicTime) -> Bool {
   if before.activity is :moving(..) { return after == before }
   after.stance == before.stance and if after.activity is :moving(_, _, since) { since == now }
-}
-
-// A deadlock goes on, timed from the same moment, unless its waiting move is gone or the other arm
-// has stirred.
-spec fn keeps_deadlock(before: Traffic, after: Traffic) -> Bool {
-  earlier = before.deadlock else return true
-  refused = after.arm(earlier.waiter.other())
-  end = if refused.activity is :moving(_, move, _) { move.path.to } else { refused.stance }
-  if after.arm(earlier.waiter).activity is :waiting(..)
-      and end == before.arm(earlier.waiter.other()).stance {
-    after.deadlock_of(earlier.waiter)?.since == earlier.since
-  }
 }
 
 pub fn Cell.new(now: MonotonicTime) -> Cell {
@@ -78,11 +65,6 @@ pub fn Cell.join(edit self, side: Side) {
   if not @taken.add(side) { fail Refusal.arm_taken(side) }
 }
 
-// A deadlock ends when the move that's waiting is dropped, but not when the other caller gives up.
-spec fn deadlock_after_withdrawal(before: Traffic, side: Side) -> Deadlock? {
-  if before.arm(side).activity is :waiting(..) { none } else { before.deadlock }
-}
-
 pub fn Cell.leave(edit self, side: Side) {
   // An arm never sets off after its caller has gone.
   claim if (old @traffic).arm(side).activity is not :moving(..) {
@@ -95,24 +77,6 @@ pub fn Cell.leave(edit self, side: Side) {
 
   @taken.swap_remove(side)
   @traffic.withdraw(side)
-}
-
-// What only an arm's own caller may ask for.
-pub type Command =
-  | move(Goal)
-  | home
-  | reset
-  | cancel
-  | pick
-  | place
-  | add(Name, Point)
-  | remove(Name)
-  | zone(Name, Zone)
-  | unzone(Name)
-
-spec fn home_goal(side: Side) -> Goal {
-  target = if side is :left { Point { x: -350, y: 350 } } else { Point { x: 350, y: -350 } }
-  Goal { target, route: :joints(:cw) }
 }
 
 // When a command has to be accepted. At any other time it has to be refused.
@@ -133,21 +97,6 @@ spec fn is_valid(cell: Cell, side: Side, command: Command) -> Bool {
     :zone(name, zone) => can_add_zone(cell.traffic, name, zone)
     :unzone(name) => cell.traffic.zones.named.has(name) and not has_waiting_move(cell.traffic)
   }
-}
-
-// Where a command would take the arm on `side`, if the other arm weren't there.
-spec fn target_if_alone(traffic: Traffic, side: Side, command: Command) -> Point? {
-  arm = traffic.arm(side)
-  if arm.activity is not :idle { return none }
-  home = home_goal(side)
-  (target, can_go) = match command {
-    :move(goal) => (goal.target, allowed_options(arm.stance, goal, traffic.zones) succeeds)
-    :home => (home.target, allowed_options(arm.stance, home, traffic.zones) succeeds)
-    :reset => (home.target, keeps_out(Arm.at_home(side).reserved, traffic.zones))
-    :cancel | :pick | :place | :add(..) | :remove(_) | :zone(..) | :unzone(_) => return none
-  }
-
-  if can_go { target } else { none }
 }
 
 // All that a command does to the arms, the parts and the zones.
@@ -186,13 +135,7 @@ spec fn was_obeyed(before: Cell, after: Cell, side: Side, command: Command) -> B
 pub fn Cell.obey(edit self, side: Side, command: Command) {
   claim succeeds == is_valid(old self, side, command)
   claim if succeeds { was_obeyed(old self, self, side, command) }
-  claim @traffic.deadlock == match command {
-    :move(goal) => deadlock_after(old @traffic, side, goal)
-    :home => deadlock_after(old @traffic, side, home_goal(side))
-    :reset => deadlock_after_reset(old @traffic, side)
-    :cancel => deadlock_after_withdrawal(old @traffic, side)
-    :pick | :place | :add(..) | :remove(_) | :zone(..) | :unzone(_) => old @traffic.deadlock
-  }
+  claim @traffic.deadlock == deadlock_after(old @traffic, side, command)
 
   // An arm is never kept from going somewhere by one that's waiting for it, unless its caller is
   // told of a deadlock, and the other caller can find it.

@@ -1,5 +1,5 @@
 // Reads a line as a request.
-import ./cell { Command }
+import ./command { Command }
 import ./kinematics { Bend }
 import ./layout { Coordinate, Point, Rectangle, Side, max_coordinate }
 import ./name { Name, max_name_size }

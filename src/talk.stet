@@ -3,7 +3,8 @@ import net
 import shared_state { SharedState }
 import tasks
 import server/listener
-import ./cell { Cell, Command }
+import ./cell { Cell }
+import ./command { Command }
 import ./layout { Side }
 import ./protocol
 import ./refusal { Refusal }

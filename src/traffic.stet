@@ -6,6 +6,7 @@ part traffic/time, traffic/moves, traffic/resets, traffic/zoning, traffic/deadlo
 import ./area { are_apart, covers, enters }
 import ./arm { Arm, first_clear, has_allowed_options, waits_only_for }
 import ./clearance { blockage_by_arm, blockage_by_keep_out, is_clear, keeps_out, share_no_zone }
+import ./command { Command, home_goal }
 import ./kinematics { Pose }
 import ./layout { Point, Side }
 import ./name { Name }

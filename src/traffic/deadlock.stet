@@ -39,7 +39,7 @@ spec fn deadlock_over(before: Traffic, side: Side, wants: Point) -> Deadlock {
 // The deadlock after the arm on `side` has asked for a move. One begins with a move that's refused
 // only because both arms would be left waiting, and ends if the refused arm sets off for another
 // place or bend.
-pub spec fn deadlock_after(before: Traffic, side: Side, goal: Goal) -> Deadlock? {
+spec fn deadlock_after_move(before: Traffic, side: Side, goal: Goal) -> Deadlock? {
   arm = before.arm(side)
   other = before.arm(side.other())
   if arm.activity is not :idle
@@ -53,7 +53,7 @@ pub spec fn deadlock_after(before: Traffic, side: Side, goal: Goal) -> Deadlock?
 }
 
 // The deadlock after the arm on `side` has asked for a reset, which counts as a move to its home.
-pub spec fn deadlock_after_reset(before: Traffic, side: Side) -> Deadlock? {
+spec fn deadlock_after_reset(before: Traffic, side: Side) -> Deadlock? {
   arm = before.arm(side)
   if can_reset(before, side) {
     return if arm.stance.point == side.home and arm.stance.bend == :cw {
@@ -70,6 +70,48 @@ pub spec fn deadlock_after_reset(before: Traffic, side: Side) -> Deadlock? {
   }
 
   before.deadlock
+}
+
+// A deadlock ends when the move that's waiting is dropped, but not when the other caller gives up.
+pub spec fn deadlock_after_withdrawal(before: Traffic, side: Side) -> Deadlock? {
+  if before.arm(side).activity is :waiting(..) { none } else { before.deadlock }
+}
+
+pub spec fn deadlock_after(before: Traffic, side: Side, command: Command) -> Deadlock? {
+  match command {
+    :move(goal) => deadlock_after_move(before, side, goal)
+    :home => deadlock_after_move(before, side, home_goal(side))
+    :reset => deadlock_after_reset(before, side)
+    :cancel => deadlock_after_withdrawal(before, side)
+    :pick | :place | :add(..) | :remove(_) | :zone(..) | :unzone(_) => before.deadlock
+  }
+}
+
+// A deadlock goes on, timed from the same moment, unless its waiting move is gone or the other arm
+// has stirred.
+pub spec fn keeps_deadlock(before: Traffic, after: Traffic) -> Bool {
+  earlier = before.deadlock else return true
+  refused = after.arm(earlier.waiter.other())
+  end = if refused.activity is :moving(_, move, _) { move.path.to } else { refused.stance }
+  if after.arm(earlier.waiter).activity is :waiting(..)
+      and end == before.arm(earlier.waiter.other()).stance {
+    after.deadlock_of(earlier.waiter)?.since == earlier.since
+  }
+}
+
+// Where a command would take the arm on `side`, if the other arm weren't there.
+pub spec fn target_if_alone(traffic: Traffic, side: Side, command: Command) -> Point? {
+  arm = traffic.arm(side)
+  if arm.activity is not :idle { return none }
+  home = home_goal(side)
+  (target, can_go) = match command {
+    :move(goal) => (goal.target, allowed_options(arm.stance, goal, traffic.zones) succeeds)
+    :home => (home.target, allowed_options(arm.stance, home, traffic.zones) succeeds)
+    :reset => (home.target, keeps_out(Arm.at_home(side).reserved, traffic.zones))
+    :cancel | :pick | :place | :add(..) | :remove(_) | :zone(..) | :unzone(_) => return none
+  }
+
+  if can_go { target } else { none }
 }
 
 // Whether the only shared zone, under one name or several, covers all that both arms can reach.

@@ -38,7 +38,7 @@ pub fn Traffic.request(edit self, side: Side, goal: Goal) {
     has_set_out(@arm(side), @arm(side.other()), @zones, goal, @now)
   }
 
-  claim @deadlock == deadlock_after(old self, side, goal)
+  claim @deadlock == deadlock_after_move(old self, side, goal)
 
   // A move ends a deadlock only if it starts, so a caller can't hide one by trying again.
   claim if old @deadlock is some(earlier) and @arm(side).activity is not :moving(..) {
