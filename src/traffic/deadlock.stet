@@ -1,4 +1,7 @@
-// When a deadlock begins, goes on and ends.
+// When a deadlock begins, goes on and ends. No other file changes `Traffic.deadlock`.
+//
+// It begins when a move or a reset is blocked by an arm that's itself waiting. It lasts until the
+// refused arm stirs, or the waiting move is dropped.
 part of traffic
 
 // The arm on `waiter` is waiting for the other, and keeps that one from going to `wants`.
@@ -9,10 +12,28 @@ pub fn Traffic.deadlock_of(self, side: Side) -> Deadlock? {
   if @deadlock?.waiter == side { @deadlock } else { none }
 }
 
-// Returns the deadlock that begins or goes on when the arm on `side` is kept from going to `wants`.
-fn Traffic.next_deadlock(self, side: Side, wants: Point) -> Deadlock {
-  Deadlock { waiter: side.other(), since: @deadlock?.since else @now, wants }
+// The other arm keeps the one on `side` from going to `wants`. If it's waiting, this begins a
+// deadlock, or carries on the one that there is, and fails.
+fn Traffic.refuse_if_deadlocked(edit self, side: Side, wants: Point, blockage: Blockage) {
+  proved require @arm(side).activity is :idle
+  proved require if shares_the_middle(@zones) { @arm(side.other()).activity is not :waiting(..) }
+
+  :waiting(goal, _) = @arm(side.other()).activity else return
+  @deadlock = Deadlock { waiter: side.other(), since: @deadlock?.since else @now, wants }
+  fail Refusal.deadlock(side.other(), blockage, goal.target)
 }
+
+// `next` is about to replace the arm on `side`. It stirs if it ends at another place or bend.
+fn Traffic.end_deadlock_if_stirring(edit self, side: Side, next: Arm) {
+  if next.end_stance() != @arm(side).stance { @deadlock = none }
+}
+
+// The arm on `side` is about to drop any move that it's waiting with.
+fn Traffic.end_deadlock_of(edit self, side: Side) {
+  if @deadlock_of(side) is not none { @deadlock = none }
+}
+
+// The rest states the rule for the claims, and never calls the three functions above.
 
 // Whether one arm is waiting for the other, which is staying where it is.
 spec fn is_held_up(waiter: Arm, other: Arm, zones: Zones) -> Bool {

@@ -40,28 +40,21 @@ pub fn Traffic.request(edit self, side: Side, goal: Goal) {
 
   claim @deadlock == deadlock_after_move(old self, side, goal)
 
-  // A move ends a deadlock only if it starts, so a caller can't hide one by trying again.
-  claim if old @deadlock is some(earlier) and @arm(side).activity is not :moving(..) {
-    @deadlock is some(deadlock) and deadlock.since == earlier.since
-  }
-
   proof waiter_blocks_nothing(self, side)
   other = @arm(side.other())
   var arm = copy @arm(side)
   if arm.activity is not :idle { fail Refusal.busy }
   arm.aim(goal, @zones)
   arm.start_if_clear(other.reserved, @zones, @now)
-  if arm.blockage(other.reserved, @zones) is some(blockage)
-      and other.activity is :waiting(wanted, _) {
-    @deadlock = @next_deadlock(side, goal.target)
-    fail Refusal.deadlock(side.other(), blockage, wanted.target)
+  if arm.blockage(other.reserved, @zones) is some(blockage) {
+    @refuse_if_deadlocked(side, goal.target, blockage)
   }
 
-  if arm.end_stance() != arm.stance { @deadlock = none }
+  @end_deadlock_if_stirring(side, arm)
   if side is :left { @left = arm } else { @right = arm }
 }
 
 pub fn Traffic.withdraw(edit self, side: Side) {
-  if @deadlock_of(side) is not none { @deadlock = none }
+  @end_deadlock_of(side)
   if side is :left { @left.withdraw() } else { @right.withdraw() }
 }

@@ -46,9 +46,8 @@ pub fn Traffic.reset(edit self, side: Side) {
 
   if blockage_by_arm(arm.reserved, other.reserved, @zones) is some(blockage) {
     if blockage.zone is none { panic("an arm has reached the other's home") }
-    :waiting(wanted, _) = other.activity else fail Refusal.home_in_use(side.other(), blockage)
-    @deadlock = @next_deadlock(side, side.home)
-    fail Refusal.deadlock(side.other(), blockage, wanted.target)
+    @refuse_if_deadlocked(side, side.home, blockage)
+    fail Refusal.home_in_use(side.other(), blockage)
   }
 
   // An arm that's already at home blocks all that it did before.
@@ -57,6 +56,6 @@ pub fn Traffic.reset(edit self, side: Side) {
   }
 
   other.start_if_clear(arm.reserved, @zones, @now)
-  if arm.stance != @arm(side).stance { @deadlock = none }
+  @end_deadlock_if_stirring(side, arm)
   (@left, @right) = if side is :left { (arm, other) } else { (other, arm) }
 }
