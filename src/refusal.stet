@@ -17,10 +17,11 @@ pub type Refusal =
   | elbow_flip(Point)
   | busy  // The arm is moving, or waiting to.
   | keep_out(Blockage)
-  // The other arm is in the way, and is itself waiting to go to `wanted`.
-  | deadlock(other: Side, blockage: Blockage, wanted: Point)
-  // The same, as the caller that's waiting hears it. The other arm was refused a move to `wanted`.
-  | wait_deadlocked(other: Side, blockage: Blockage, wanted: Point)
+  // The other arm is in the way of a move or a reset, and is itself waiting for this one.
+  | deadlock(other: Side, blockage: Blockage, waiting_target: Point)
+  // The same, as the caller that's waiting hears it. The other arm's last move or reset to be
+  // refused would have taken it to `refused_target`.
+  | wait_deadlocked(other: Side, blockage: Blockage, refused_target: Point)
   // A reset would put the arm in a shared zone that the other arm is standing or moving in.
   | home_in_use(other: Side, blockage: Blockage)
   | nothing_to_pick
@@ -38,7 +39,7 @@ pub type Refusal =
   | zone_in_use
   | covers_base(Side)
 
-// Returns the word that follows `refused` in the reply.
+// Returns the word that follows `refused` in the reply, and `after=` in a halt that this begins.
 pub fn Refusal.reason(self) -> Text {
   match self {
     :wait_deadlocked(..) => "deadlock"

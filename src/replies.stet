@@ -11,47 +11,64 @@ import ./traffic { Traffic }
 import ./zones { Zone, base_clearance, max_zones }
 
 pub fn bad_line(bad: BadLine) -> Text {
-  match bad {
-    :unknown_command => "refused unknown_command -- that isn't a command"
-    :usage(form) => "refused usage -- write: {form}"
+  "refused {bad.name} -- " + match bad {
+    :unknown_command => "that isn't a command"
+    :usage(form) => "write: {form}"
   }
 }
 
 pub fn refused(refusal: Refusal) -> Text {
-  "refused " + match refusal {
-    :arm_taken(side) => "arm_taken -- the {side.name} arm has another caller"
-    :has_arm(side) => "has_arm -- you already command the {side.name} arm"
-    :no_arm => "no_arm -- take an arm first, with: control left|right"
-    :halted(reason) =>
-      "halted after={reason} -- an earlier request was refused, so send resume to go on"
-    :too_far(point) => "too_far near={point} -- the arm can't stretch that far"
-    :too_close(point) => "too_close near={point} -- the arm can't fold that close to its base"
-    :shoulder_limit(point) => "shoulder_limit near={point} -- the shoulder can't turn that far"
-    :elbow_flip(point) => "elbow_flip near={point} -- the elbow would have to flip, so use move"
-    :busy => "busy -- the arm hasn't finished its move"
-    :keep_out(blockage) => "keep_out {locate(blockage)} -- the arm would enter that zone"
-    :deadlock(other, blockage, wanted) => "deadlock {blocked_by(other, blockage)} -- the"
-      + " {other.name} arm is in the way, and is itself waiting for this arm so that it can go to"
-      + " {wanted}, so move out of its way first"
-    :wait_deadlocked(other, blockage, wanted) => "deadlock {blocked_by(other, blockage)}"
-      + " wants={wanted} -- {explain_deadlock(other, wanted)}, so cancel and back off"
-    :home_in_use(other, blockage) => "zone_in_use {blocked_by(other, blockage)} -- this arm's home"
-      + " is in that zone, so the {other.name} arm has to leave it first"
-    :nothing_to_pick => "nothing_to_pick -- no part is under the gripper"
-    :no_part => "no_part -- there's no such part"
-    :name_taken => "name_taken -- another part has that name"
-    :part_held(side) => "part_held -- the {side.name} arm is holding that part"
-    :off_table => "off_table -- the part wouldn't be wholly on the table"
-    :occupied(part) => "occupied part={part} -- another part is in the way"
-    :gripper_full(part) => "gripper_full part={part} -- the gripper already holds a part"
-    :gripper_empty => "gripper_empty -- the gripper holds no part"
-    :zone_name_taken => "name_taken -- another zone has that name"
-    :no_zone => "no_zone -- there's no such zone"
-    :too_many_zones => "too_many_zones -- the limit is {max_zones}"
-    :zones_busy(side) => "busy -- the zones can't change while the {side.name} arm is waiting"
-    :zone_in_use => "zone_in_use -- a keep-out zone can't have an arm in it, or a shared zone both"
-    :covers_base(side) => "covers_base arm={side.name} -- the {side.name} arm might never be able"
-      + " to leave that zone, so keep it more than {base_clearance} mm from {side.base}"
+  fields = if fields_of(refusal) is some(text) { " {text}" } else { "" }
+  "refused {refusal.reason()}{fields} -- {explain(refusal)}"
+}
+
+fn fields_of(refusal: Refusal) -> Text? {
+  match refusal {
+    :halted(reason) => "after={reason}"
+    :too_far(near) | :too_close(near) | :shoulder_limit(near) | :elbow_flip(near) => "near={near}"
+    :keep_out(blockage) => locate(blockage)
+    :deadlock(other, blockage, _) | :home_in_use(other, blockage) => blocked_by(other, blockage)
+    :wait_deadlocked(other, blockage, refused_target) =>
+      "{blocked_by(other, blockage)} wants={refused_target}"
+    :occupied(part) | :gripper_full(part) => "part={part}"
+    :covers_base(side) => "arm={side.name}"
+    else => none
+  }
+}
+
+fn explain(refusal: Refusal) -> Text {
+  match refusal {
+    :arm_taken(side) => "the {side.name} arm has another caller"
+    :has_arm(side) => "you already command the {side.name} arm"
+    :no_arm => "take an arm first, with: control left|right"
+    :halted(_) => "an earlier request was refused, so send resume to go on"
+    :too_far(_) => "the arm can't stretch that far"
+    :too_close(_) => "the arm can't fold that close to its base"
+    :shoulder_limit(_) => "the shoulder can't turn that far"
+    :elbow_flip(_) => "the elbow would have to flip, so use move"
+    :busy => "the arm hasn't finished its move"
+    :keep_out(_) => "the arm would enter that zone"
+    :deadlock(other, _, waiting_target) => "the {other.name} arm is in the way, and is itself"
+      + " waiting for this arm so that it can go to {waiting_target}, so move out of its way first"
+    :wait_deadlocked(other, _, refused_target) =>
+      "{explain_deadlock(other, refused_target)}, so cancel and back off"
+    :home_in_use(other, _) =>
+      "this arm's home is in that zone, so the {other.name} arm has to leave it first"
+    :nothing_to_pick => "no part is under the gripper"
+    :no_part => "there's no such part"
+    :name_taken => "another part has that name"
+    :part_held(side) => "the {side.name} arm is holding that part"
+    :off_table => "the part wouldn't be wholly on the table"
+    :occupied(_) => "another part is in the way"
+    :gripper_full(_) => "the gripper already holds a part"
+    :gripper_empty => "the gripper holds no part"
+    :zone_name_taken => "another zone has that name"
+    :no_zone => "there's no such zone"
+    :too_many_zones => "the limit is {max_zones}"
+    :zones_busy(side) => "the zones can't change while the {side.name} arm is waiting"
+    :zone_in_use => "a keep-out zone can't have an arm in it, or a shared zone both"
+    :covers_base(side) => "the {side.name} arm might never be able to leave that zone, so keep it"
+      + " more than {base_clearance} mm from {side.base}"
   }
 }
 
@@ -64,8 +81,9 @@ fn blocked_by(other: Side, blockage: Blockage) -> Text {
   "blocked_by={other.name} {locate(blockage)}"
 }
 
-fn explain_deadlock(other: Side, wanted: Point) -> Text {
-  "the {other.name} arm is standing in the way, and can't go to {wanted} until this arm makes room"
+fn explain_deadlock(other: Side, refused_target: Point) -> Text {
+  "the {other.name} arm is standing in the way, and can't go to {refused_target} until this arm"
+    + " makes room"
 }
 
 pub fn status(cell: Cell, side: Side) -> Text {
@@ -92,24 +110,23 @@ fn describe(move: Move) -> Text {
   "to={end.point} bend={end.bend.name} swept_mm2={move.swept.square_millimeters()}"
 }
 
-// The arm on `side` has to be waiting.
+// The arm on `side` has to be waiting, so the other has a goal only if it's moving.
 fn explain_wait(cell: Cell, side: Side) -> Text {
-  other = cell.traffic.arm(side.other())
-  name = side.other().name
+  other = side.other()
   blockage = cell.traffic.blockage(side)
-  is_zone = blockage.zone is not none
-  why = if other.activity is :moving(goal, _, _) {
-    (cause, what) = if is_zone { ("zone", "zone") } else { ("path", "space") }
-    "cause={cause} -- the {name} arm has reserved that {what} for its move to {goal.target}"
-  } else if cell.traffic.deadlock_of(side) is some(deadlock) {
-    "cause=deadlock wants={deadlock.wants} -- {explain_deadlock(side.other(), deadlock.wants)}"
-  } else {
-    (cause, place) = if is_zone { ("zone", "that zone") } else { ("arm", "the way") }
-    unattended = if cell.has_caller(side.other()) { "" } else { ", and has no caller to move it" }
-    "cause={cause} -- the {name} arm is standing in {place}{unattended}"
+  unattended = if cell.has_caller(other) { "" } else { ", and has no caller to move it" }
+  why = match (cell.traffic.arm(other).goal(), cell.traffic.deadlock_of(side), blockage.zone) {
+    (some(goal), _, none) =>
+      "path -- the {other.name} arm has reserved that space for its move to {goal.target}"
+    (some(goal), _, some(_)) =>
+      "zone -- the {other.name} arm has reserved that zone for its move to {goal.target}"
+    (none, some(deadlock), _) =>
+      "deadlock wants={deadlock.wants} -- {explain_deadlock(other, deadlock.wants)}"
+    (none, none, none) => "arm -- the {other.name} arm is standing in the way{unattended}"
+    (none, none, some(_)) => "zone -- the {other.name} arm is standing in that zone{unattended}"
   }
 
-  "{blocked_by(side.other(), blockage)} {why}"
+  "{blocked_by(other, blockage)} cause={why}"
 }
 
 pub fn part_list(parts: Parts) -> Text {
