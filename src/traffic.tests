@@ -1,6 +1,5 @@
 import random
-import vectors { Vec2, vec2 }
-import ./kinematics { Skeleton }
+import ./gaps { gap, gap_to, least_gap_to }
 import ./layout { Rectangle }
 import ./plan { Route }
 import ./samples { point, rectangle }
@@ -132,35 +131,7 @@ test "a reset doesn't put an arm in a shared zone that the other is in, or has s
   expect traffic.left == at_start().left and traffic.right == at_start().right
 }
 
-// The rest measures the arms themselves, and knows nothing of grids or reservations.
-fn distance_to_link(at: Vec2<F64>, start: Vec2<F64>, end: Vec2<F64>) -> F64 {
-  span = end - start
-  if span.dot(at - start) <= 0.0 { return (at - start).length() }
-  if span.dot(at - end) >= 0.0 { return (at - end).length() }
-  span.cross(at - start).abs() / span.length()
-}
-
-// Returns the distance between the center lines. It's under 50 mm if the arms touch.
-fn gap(a: Skeleton, b: Skeleton) -> F64 {
-  var least = F64.infinity()
-  for (a1, a2) in [(a.base, a.elbow), (a.elbow, a.gripper)] {
-    for (b1, b2) in [(b.base, b.elbow), (b.elbow, b.gripper)] {
-      if (a2 - a1).cross(b1 - a1) * (a2 - a1).cross(b2 - a1) < 0.0
-          and (b2 - b1).cross(a1 - b1) * (b2 - b1).cross(a2 - b1) < 0.0 {
-        return 0.0
-      }
-
-      least = min(least, min(distance_to_link(a1, b1, b2), distance_to_link(a2, b1, b2)))
-      least = min(least, min(distance_to_link(b1, a1, a2), distance_to_link(b2, a1, a2)))
-    }
-  }
-
-  least
-}
-
-fn Traffic.gap(self) -> F64 {
-  gap(@pose(:left).skeleton(:left), @pose(:right).skeleton(:right))
-}
+// The rest gives random commands, and checks what the cell decides against the measured gaps.
 
 // Gives a command that's likely to get in the other arm's way.
 fn Traffic.jostle(edit self, edit rng: random.Rng) {
@@ -169,6 +140,30 @@ fn Traffic.jostle(edit self, edit rng: random.Rng) {
   if rng.below(4) == 0 { @withdraw(side) }
   target = point(rng.below(501) - 250, rng.below(801) - 400)
   @request(side, Goal { target, route }) catch _ {}
+}
+
+// It's near the middle, and may be as thin as a millimeter.
+fn any_zone(edit rng: random.Rng) -> Zone {
+  (x, y) = (rng.below(801) - 500, rng.below(1001) - 600)
+  (width, depth) = (1 + rng.below(21).pow(2), 1 + rng.below(21).pow(2))
+  kind: Kind = if rng.below(3) == 0 { :keep_out } else { :shared }
+  Zone { kind, bounds: rectangle(x, y, x + width, y + depth) }
+}
+
+fn Traffic.rezone(edit self, edit rng: random.Rng) {
+  name = Name.of("zone_{rng.below(5)}") else panic("that's a name")
+  @remove_zone(name) catch _ {}
+  @add_zone(name, any_zone(edit rng)) catch _ {}
+}
+
+fn Traffic.gap(self) -> F64 {
+  gap(@pose(:left).skeleton(:left), @pose(:right).skeleton(:right))
+}
+
+// Returns how close the arm comes to a rectangle, where it stands or along the move it has started.
+fn Traffic.least_gap_to(self, side: Side, bounds: Rectangle) -> F64 {
+  if @arm(side).activity is :moving(_, move, _) { return least_gap_to(move, bounds) }
+  gap_to(@pose(side).skeleton(side), bounds)
 }
 
 test "whatever they're told, the arms never touch or jump" (seed: Int) {
@@ -209,57 +204,14 @@ test "a move waits for a standing arm only if it would come within 13 mm of it" 
       standing = traffic.pose(side.other()).skeleton(side.other())
       for move in options {
         duration = move.path.duration()
-        gaps = List.filled_by(2001, step => {
+        measured = List.filled_by(2001, step => {
           gap(move.path.pose_at(duration * step / 2000).skeleton(side), standing)
         })
 
-        expect gaps.any(each => each < 63.0)
+        expect measured.any(each => each < 63.0)
       }
     }
   }
-}
-
-// Returns the distance from the arm's center line to a rectangle. It's under 25 mm if they overlap.
-fn gap_to(arm: Skeleton, bounds: Rectangle) -> F64 {
-  (low, high) = (bounds.low.vector(), bounds.high.vector())
-  if low.x <= arm.elbow.x <= high.x and low.y <= arm.elbow.y <= high.y { return 0.0 }
-
-  // Two edges and their corner have the shape of an arm.
-  min(
-    gap(arm, Skeleton { base: low, elbow: vec2(low.x, high.y), gripper: high }),
-    gap(arm, Skeleton { base: low, elbow: vec2(high.x, low.y), gripper: high }),
-  )
-}
-
-// Returns how close the arm comes to a rectangle, anywhere along a move.
-fn least_gap_to(move: Move, bounds: Rectangle) -> F64 {
-  var least = F64.infinity()
-  for step in 0..=2000 {
-    pose = move.path.pose_at(move.path.duration() * step / 2000)
-    least = min(least, gap_to(pose.skeleton(move.path.from.side), bounds))
-  }
-
-  least
-}
-
-// The same, for where the arm stands or all of the move that it has started.
-fn Traffic.least_gap_to(self, side: Side, bounds: Rectangle) -> F64 {
-  if @arm(side).activity is :moving(_, move, _) { return least_gap_to(move, bounds) }
-  gap_to(@pose(side).skeleton(side), bounds)
-}
-
-// It's near the middle, and may be as thin as a millimeter.
-fn any_zone(edit rng: random.Rng) -> Zone {
-  (x, y) = (rng.below(801) - 500, rng.below(1001) - 600)
-  (width, depth) = (1 + rng.below(21).pow(2), 1 + rng.below(21).pow(2))
-  kind: Kind = if rng.below(3) == 0 { :keep_out } else { :shared }
-  Zone { kind, bounds: rectangle(x, y, x + width, y + depth) }
-}
-
-fn Traffic.rezone(edit self, edit rng: random.Rng) {
-  name = Name.of("zone_{rng.below(5)}") else panic("that's a name")
-  @remove_zone(name) catch _ {}
-  @add_zone(name, any_zone(edit rng)) catch _ {}
 }
 
 test "whatever they're told, no arm enters a keep-out zone or joins the other in a shared one" (
@@ -339,18 +291,18 @@ test "a reset is refused if it would break a zone's rule, and only if it comes w
 
       // A zone's rule would be broken if its gap is 25 mm or less.
       home = at_start().pose(side).skeleton(side)
-      gaps = traffic.zones.named.map((_, zone) => match zone.kind {
+      measured = traffic.zones.named.map((_, zone) => match zone.kind {
         :keep_out => gap_to(home, zone.bounds)
         :shared => max(gap_to(home, zone.bounds), traffic.least_gap_to(side.other(), zone.bounds))
       })
 
       var after = copy traffic
       after.reset(side) catch _ {
-        expect gaps.any(each => each < 38.0)
+        expect measured.any(each => each < 38.0)
         continue
       }
 
-      expect gaps.all(each => each > 25.0) and after.gap() > 50.0
+      expect measured.all(each => each > 25.0) and after.gap() > 50.0
     }
   }
 }
