@@ -3,8 +3,7 @@
 import vectors { Vec2, vec2 }
 import ./layout { Coordinate, Point, Rectangle }
 
-const square_width = 5  // in millimeters
-pub const square_size = F64(square_width)
+pub const square_size = 5  // in millimeters
 
 // The grid is centered on the origin, and holds all that either arm can cover.
 const columns = 380
@@ -108,18 +107,13 @@ fn Area.squares_touching(self, rectangle: Rectangle) -> List<Int> {
 // Returns the first row or column that touches a range of coordinates, and the one after the last.
 // What's beyond the `count` that the grid has is left out, since no arm gets there.
 fn indexes_touching(low: Coordinate, high: Coordinate, count: Size) -> (Int, Int) {
-  first = low.ceil_div(square_width) - 1 + count / 2
-  end = high.floor_div(square_width) + 1 + count / 2
+  first = low.ceil_div(square_size) - 1 + count / 2
+  end = high.floor_div(square_size) + 1 + count / 2
   (max(first, 0), min(end, count))
 }
 
-pub fn Area.has(self, position: Vec2<F64>) -> Bool {
-  row = index_at(position.y, rows) else off_the_grid()
-  @squares[row * columns + (index_at(position.x, columns) else off_the_grid())]
-}
-
 pub fn Area.square_millimeters(self) -> F64 {
-  F64(@squares.count(is_in => is_in)) * square_size * square_size
+  F64(@squares.count(is_in => is_in)) * F64(square_size * square_size)
 }
 
 pub fn Area.add(edit self, other: Area) {
@@ -186,12 +180,12 @@ fn Bar.columns_near(self, row: Int) -> (Int, Int)? {
 
 // Returns the row or column that a coordinate is in, of the `count` that the grid has.
 fn index_at(coordinate: F64, count: Size) -> Int? {
-  ((coordinate / square_size).floor() + F64(count / 2)).to_int(0, count - 1)
+  ((coordinate / F64(square_size)).floor() + F64(count / 2)).to_int(0, count - 1)
 }
 
 fn off_the_grid() -> never { panic("a shape is off the grid") }
 
-fn center_of(index: Int, count: Size) -> F64 { (F64(index - count / 2) + 0.5) * square_size }
+fn center_of(index: Int, count: Size) -> F64 { (F64(index - count / 2) + 0.5) * F64(square_size) }
 
 // Returns a range of x that holds the part of a line whose y is between `low` and `high`.
 fn x_range_between(start: Vec2<F64>, end: Vec2<F64>, low: F64, high: F64) -> (F64, F64) {

@@ -2,6 +2,12 @@ import ./samples { point, rectangle }
 
 type Nearby = Int where -500 <= it <= 500
 
+// Whether the area has the square that `position` is in.
+pub fn has_point(area: Area, position: Vec2<F64>) -> Bool {
+  row = index_at(position.y, rows) else off_the_grid()
+  area.squares[row * columns + (index_at(position.x, columns) else off_the_grid())]
+}
+
 fn bar(x1: F64, y1: F64, x2: F64, y2: F64) -> Area {
   var area = Area.empty()
   area.add_bar(Bar { start: vec2(x1, y1), end: vec2(x2, y2), radius: 30.0 })
@@ -50,7 +56,7 @@ test "a bar has the squares that a scan of the whole grid finds" (
       }
 
       // A center that's on the very edge may be rounded either way.
-      if not distance.is_near(30.0, 1e-9) { expect area.has(center) == (distance < 30.0) }
+      if not distance.is_near(30.0, 1e-9) { expect has_point(area, center) == (distance < 30.0) }
     }
   }
 }
@@ -86,5 +92,5 @@ test "the point where an area meets a rectangle is in both" {
   expect area.meeting_point(rectangle(200, 0, 201, 1)) is none
 
   near = area.meeting_point(rectangle(90, 10, 9999, 9999)) else panic("they meet")
-  expect near.x >= 90 and near.y >= 10 and area.has(near.vector())
+  expect near.x >= 90 and near.y >= 10 and has_point(area, near.vector())
 }

@@ -1,5 +1,5 @@
 import vectors { vec2 }
-import ./area { Bar }
+import ./area { Bar, has_point }
 import ./kinematics { Bend }
 import ./samples { point }
 
@@ -20,10 +20,10 @@ test "an arm reserves its path from when it starts until it arrives" {
   start = Clock.monotonic()
   on_the_way = vec2(-100.0, 250.0)
   var arm = aimed_at_middle()
-  expect not arm.reserved.has(on_the_way) and arm.arrival() is none
+  expect not has_point(arm.reserved, on_the_way) and arm.arrival() is none
 
   arm.start_if_clear(Area.empty(), Zones.new(), start)
-  expect arm.reserved.has(on_the_way) and arm.arrival() == start + 1s
+  expect has_point(arm.reserved, on_the_way) and arm.arrival() == start + 1s
   expect arm.pose(start + 500ms).shoulder == arm.stance.pose.shoulder - 45_000
 
   arm.arrive()

@@ -15,7 +15,7 @@ const max_travel = 4.0
 
 // Any point of an arm is within half of `max_travel` of a drawn pose, and within half a diagonal of
 // its square's center. The last term is for the rounding of angles.
-const drawn_radius = link_radius + max_travel / 2.0 + area.square_size * 0.71 + 0.1
+const drawn_radius = link_radius + max_travel / 2.0 + F64(area.square_size) * 0.71 + 0.1
 
 // Whether either link of that arm, in that pose, is drawn on the square.
 pub spec fn is_under(square: Int, side: Side, pose: Pose) -> Bool {

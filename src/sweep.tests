@@ -1,5 +1,6 @@
 import random
 import vectors { Vec2, vec2 }
+import ./area { has_point }
 import ./kinematics { Angle, Stance }
 import ./samples { any_path, point, rectangle }
 
@@ -35,7 +36,7 @@ test "a footprint holds the arm in every pose that's close to it" (seed: Int, si
       for elbow_turn in [-most, 0, most] {
         shoulder = Angle.of(drawn.shoulder + shoulder_turn) else continue
         elbow = Angle.of(drawn.elbow + elbow_turn) else continue
-        expect outline(side, Pose { shoulder, elbow }).all(at => covered.has(at))
+        expect outline(side, Pose { shoulder, elbow }).all(at => has_point(covered, at))
       }
     }
   }
@@ -55,10 +56,11 @@ test "an arm stays inside its swept area at every moment" (
   move = Move.along(any_path(edit rng, side, is_straight))
   duration = move.path.duration()
   for step in 0..=997 {
-    expect outline(side, move.path.pose_at(duration * step / 997)).all(at => move.swept.has(at))
+    expect outline(side, move.path.pose_at(duration * step / 997))
+      .all(at => has_point(move.swept, at))
   }
 
-  expect outline(side, move.path.to.pose).all(at => move.at_end.has(at))
+  expect outline(side, move.path.to.pose).all(at => has_point(move.at_end, at))
 }
 
 test "a quarter turn of the shoulder sweeps little more than its quarter circle" {
@@ -68,7 +70,7 @@ test "a quarter turn of the shoulder sweeps little more than its quarter circle"
   // That's the quarter circle that the gripper's edge traces, and half an arm on each side of it.
   exact = 3.1416 * 572.0 * 572.0 / 4.0 + 2.0 * 25.0 * 547.0
   expect exact < move.swept.square_millimeters() < exact * 1.08
-  expect move.swept.has(vec2(50.0, 400.0)) and not move.swept.has(vec2(65.0, 415.0))
+  expect has_point(move.swept, vec2(50.0, 400.0)) and not has_point(move.swept, vec2(65.0, 415.0))
 }
 
 test "going back sweeps exactly the same area" (seed: Int, side: Side, is_straight: Bool) {
