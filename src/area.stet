@@ -53,7 +53,8 @@ fn middle_of(squares: [Int]) -> Point? {
   Point.nearest(vec2(center_of(middle % columns, columns), center_of(middle / columns, rows)))
 }
 
-// Whether the square and the rectangle have a point in common, if only on an edge.
+// Whether the square and the rectangle have a point in common, if only on an edge. The square's
+// size and the grid's corner are bare numbers on purpose, so a slip in a constant fails a proof.
 pub spec fn touches(square: Int, rectangle: Rectangle) -> Bool {
   x = square % columns * 5 - 950
   y = square / columns * 5 - 600

@@ -1,4 +1,7 @@
 // The rectangles that the arms take turns in, or keep out of.
+//
+// The claims here and in traffic/zoning.stet give the limits of 32 zones and 38 mm as bare numbers
+// on purpose, so a slip in a constant fails a proof.
 import ./area { Area, enters }
 import ./layout { Point, Rectangle, Side }
 import ./name { Name }
