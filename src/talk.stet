@@ -90,12 +90,14 @@ fn Control.give(self, command: Command) -> Text {
   }
 }
 
-// Whether the connection is strict, and has had a refusal since it last sent `resume`.
-spec fn must_halt() -> Bool {
-  not after answer(_, _, request) returned _ {
-    request is not :control(_, true)
-      or (after protocol.parse failed _ { protocol.parse returned :resume }
-        and after answer failed _ { protocol.parse returned :resume })
+// Whether each refusal since the connection became strict has been followed by a `resume`. A
+// refusal is a failure of `parse` or of `answer`.
+spec fn may_go_on() -> Bool {
+  after answer(_, _, request) returned _ {
+    if request is :control(_, true) {
+      after protocol.parse failed _ { protocol.parse returned :resume }
+        and after answer failed _ { protocol.parse returned :resume }
+    }
   }
 }
 
@@ -104,7 +106,7 @@ pub fn handle_connection(edit connection: listener.Connection) {
   claim before Cell.obey(_, side, _) { Cell.join(side: side) returned _ and not Cell.leave called }
 
   // After a refusal, nothing that a strict caller sent moves its arm or changes a part.
-  claim before Cell.obey(_, _, command) { command is :cancel or not must_halt() }
+  claim before Cell.obey(_, _, command) { command is :cancel or may_go_on() }
 
   var control: Control? = none
   loop {
@@ -112,7 +114,7 @@ pub fn handle_connection(edit connection: listener.Connection) {
     invariant not Cell.leave called  // An arm is freed only as its connection ends.
     invariant (any answer(_, _, asked) returned _ { asked is :control(_, true) })
       == (control is some(held) and held.mode is not :plain)
-    invariant must_halt() == (control is some(held) and held.mode is :halted(_))
+    invariant may_go_on() == (control?.mode is not some(:halted(_)))
 
     connection.mark_idle()  // A shutdown doesn't wait for a connection that is between requests.
     line = connection.read_line(max_line_size)
