@@ -1,28 +1,59 @@
 # Two Arm Robot Cell
 
-A TCP server that plays two flat, two-jointed robot arms over one table. Each arm has its own
-caller. The server turns a target into joint angles, chooses how the elbow bends, and works out the
-area that the move will sweep. The move then starts, waits for the other arm, or is refused with a
-reason.
+This is a virtual work cell, in which you can try out programs for two robot arms before the real
+ones arrive. It's a TCP server that plays two flat, two-jointed arms with grippers, over one table.
+
+Each arm has its own caller, who sends it lines of text such as `move 0 0` and `pick`. The server
+turns a target into joint angles, chooses how the elbow bends, and works out the area that the move
+will sweep. The move then starts, waits for the other arm to get out of its way, or is refused with
+a reason.
+
+## Running it
+Build the server and start it:
 
     stet build
     tmp/main --listen 127.0.0.1:9000
 
-This program, for bash, carries a bolt to the middle of the table, and halts if a line is refused:
+It prints `listening on 127.0.0.1:9000`, and runs until you stop it. It exits with 2 if `--listen`
+is missing or isn't an address, and with 1 if it can't listen there. There's no sign-in and nothing
+is saved, so listen only where you trust the callers.
+
+In another terminal, run this in bash. It takes the left arm, puts a bolt on the table, and carries
+it to the middle. Because of `strict`, it would halt if a line were refused.
 
     exec 3<>/dev/tcp/127.0.0.1/9000
     printf '%s\n' 'control left strict' 'add bolt -200 200' 'move -200 200' wait pick \
       'line 0 0' wait place parts quit >&3
     cat <&3
 
-It leaves the left arm there, so the right arm has to wait if it's sent to the same place:
+Each line gets one reply, and they take about a second and a half in all:
+
+    ok arm=left state=idle at=-350,350 shoulder=134.415 elbow=-101.537 holding=- caller=yes
+    ok arm=left state=idle at=-350,350 shoulder=134.415 elbow=-101.537 holding=- caller=yes
+    ok arm=left state=moving at=-350,350 shoulder=134.415 elbow=-101.537 holding=- caller=yes to=-200,200 bend=cw swept_mm2=79475 remaining_ms=313
+    ok arm=left state=idle at=-200,200 shoulder=106.260 elbow=-126.870 holding=- caller=yes
+    ok arm=left state=idle at=-200,200 shoulder=106.260 elbow=-126.870 holding=bolt caller=yes
+    ok arm=left state=moving at=-200,200 shoulder=106.260 elbow=-126.870 holding=bolt caller=yes to=0,0 bend=cw swept_mm2=99575 remaining_ms=1132
+    ok arm=left state=idle at=0,0 shoulder=44.415 elbow=-101.537 holding=bolt caller=yes
+    ok arm=left state=idle at=0,0 shoulder=44.415 elbow=-101.537 holding=- caller=yes
+    ok bolt=0,0
+    ok
+
+That leaves the left arm in the middle. Now send the right arm to the same place:
 
     exec 3<>/dev/tcp/127.0.0.1/9000
     printf '%s\n' 'control right' 'move 0 0' quit >&3
     cat <&3
 
-On a fresh server, these two programs run at once and work on one piece in the middle. Each begins
-with the same shared zone, so the arms take turns there. Without it, both would halt in a deadlock.
+Its move has to wait, and the reply says why:
+
+    ok arm=right state=idle at=350,-350 shoulder=134.415 elbow=-101.537 holding=- caller=yes
+    ok arm=right state=waiting at=350,-350 shoulder=134.415 elbow=-101.537 holding=- caller=yes to=0,0 bend=cw swept_mm2=149975 blocked_by=left near=-28,3 cause=arm -- the left arm is standing in the way, and has no caller to move it
+    ok
+
+Restart the server for the last example, in which two programs run at once and work on one piece in
+the middle. Each begins with the same shared zone, so the arms take turns there. Without it, both
+would halt in a deadlock.
 
     mid='zone mid shared -240 -480 240 480'
     exec 3<>/dev/tcp/127.0.0.1/9000 4<>/dev/tcp/127.0.0.1/9000
@@ -30,9 +61,11 @@ with the same shared zone, so the arms take turns there. Without it, both would 
       home wait quit >&3
     printf '%s\n' 'control right strict' "$mid" 'move 60 -100' wait 'move -60 100' wait \
       home wait quit >&4
-    cat <&3; cat <&4
+    { cat <&3; cat <&4; } | grep -c '^ok'
 
-There's no sign-in and nothing is saved, so listen only where you trust the callers.
+Either arm may go first, so this just counts the replies that begin with `ok`. All of them do:
+
+    18
 
 ## The cell
 Positions are whole millimeters from the middle of the table, with x to the right and y away from
@@ -207,9 +240,13 @@ send lines ahead of their replies.
 
 ## What's proved, and what's tested
 The server keeps track of space on a grid of 5 mm squares. An arm's *footprint* is the squares that
-it covers in one pose, with a margin. The proofs leave two things to the tests:
-- **The geometry:** the angles for a point, whether a point is in reach, which points a `line`
-  passes through, and which squares make up a footprint.
+it covers in one pose, with a margin.
+
+What's *proved* is checked by `stet prove` for every input and every order of commands. What's *only
+tested* is tried on chosen and random cases by `stet test --scripts`. The proofs leave two things to
+the tests:
+- **The geometry.** The proofs take as given the angles for a point, whether a point is in reach,
+  which points a `line` passes through, and which squares make up a footprint.
 - **Requests and replies.** The rules below say what the cell does with a command. That each line
   reaches the cell as the command that you wrote, and that the reply tells you what happened, is
   only tested.
@@ -263,30 +300,40 @@ it covers in one pose, with a margin. The proofs leave two things to the tests:
 arm over its home, no shape is drawn off the grid, and the clock never goes back.
 
 **Only tested:**
-- The angles, the reach and the lines. Every whole-millimeter target within 560 mm of a base in x
-  and y is either hit to 0.01 mm or refused for the right reason. A `line` is straight to 0.1 mm.
-- That a footprint holds the whole arm, even when the arm is 2.1 mm from that pose. With the proofs
-  above, this is why the arms never touch. That's also measured under random commands, as is that an
-  arm waits for a standing one only if it would come within 13 mm of it.
-- That the arms' bodies keep to the zones, which follows in the same way and is measured with random
-  zones. So is that an arm counts as in a zone only if it comes within 13 mm of it.
-- That 38 mm from its base is enough for an arm to leave a shared zone.
-- That neither arm can reach the other while that one is at home.
-- That a move takes no longer than it has to, and the speed of a line.
-- That a move to where the arm stands, with no bend named, keeps its bend and never waits.
-- Which reason a refusal gives, apart from a deadlock, and which `zone` and `near` a reply has.
-- The protocol: reading requests, wording replies, when `wait` replies, noticing that a caller has
-  left and freeing only its arm, callers who act at once, and shutdown. Random commands from three
-  callers, strict or plain, with zones and resets or without, are compared with a plain model, and
-  so are the replies to a `wait` in random deadlocks.
+- Every whole-millimeter target within 560 mm of a base in x and y is either hit to 0.01 mm or
+  refused for the right reason. A `line` is straight to 0.1 mm.
+- A footprint holds the whole arm, even when the arm is 2.1 mm from that pose. With the proofs
+  above, this is why the arms never touch. The gap between them is also measured under random
+  commands, and an arm waits for a standing one only if it would come within 13 mm of it.
+- The arms' bodies keep to the zones, which follows in the same way and is measured with random
+  zones. An arm counts as in a zone only if it comes within 13 mm of it.
+- An arm can leave a shared zone that's more than 38 mm from its base.
+- Neither arm can reach the other while that one is at home.
+- A move takes no longer than it has to, and a line has the speed that's given above.
+- A move to where the arm stands, with no bend named, keeps its bend and never waits.
+- A refusal gives the right reason, which is proved only for a deadlock, and a reply has the right
+  `zone` and `near`.
+- The server reads requests, words replies and answers a `wait` as described above. It notices that
+  a caller has left and frees only its arm, copes with callers who act at once, and shuts down
+  cleanly. Random commands from three callers, strict or plain, with zones and resets or without,
+  are compared with a plain model, and so are the replies to a `wait` in random deadlocks.
 
 ## The code
-Each file in src/ builds on those before it.
-- **layout**, **kinematics** and **path** have the measurements, the angles, and poses over time.
+The modules are in src/.
+- **layout**, **name** and **refusal** have the measurements, the names of parts and zones, and the
+  reasons for a refusal. Most of the others use them.
+- **kinematics** and **path** work out the angles, and the poses over time.
 - **area** and **sweep** draw what an arm covers on a 5 mm grid, rounding outward.
-  src/proofs/ has sweep's lemmas.
-- **parts** and **zones** have the parts, and the zones with what they block.
-- **plan**, **arm** and **traffic** choose a move, and decide whether it starts, waits or is refused.
-- **cell** has the callers' commands. **refusal** lists the reasons.
+- **parts** and **zones** keep the parts and the zones.
+- **clearance** has the main rule, which says what blocks a move.
+- **plan** finds the moves that reach a target, and **arm** follows one of them.
+- **traffic** keeps the two arms apart. It has a file in src/traffic/ for each of time, moves,
+  resets, changes of zone and deadlocks.
+- **command** lists what an arm's caller may ask for, and **cell** carries that out.
 - **waits** decides when a `wait` is over.
-- **protocol**, **replies**, **talk** and **main** are the server. Only the last two use the network or the clock.
+- **protocol**, **replies**, **talk** and **main** are the server. Only the last two use the network
+  or the clock.
+
+The lemmas of sweep and traffic are in src/proofs/. A module's tests are in the .tests file beside
+it. The scenes in src/scenes/ talk to a simulated server, with a file for each subject and each
+model, and test/run.stet checks the built one over real sockets.
