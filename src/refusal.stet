@@ -40,7 +40,7 @@ pub type Refusal =
   | covers_base(Side)
 
 // Returns the word that follows `refused` in the reply, and `after=` in a halt that this begins.
-pub fn Refusal.reason(self) -> Text {
+pub fn Refusal.reason(self) -> Str {
   match self {
     :wait_deadlocked(..) => "deadlock"
     :home_in_use(..) => "zone_in_use"

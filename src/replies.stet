@@ -17,58 +17,43 @@ pub fn bad_line(bad: BadLine) -> Text {
   }
 }
 
-pub fn refused(refusal: Refusal) -> Text {
-  fields = if fields_of(refusal) is some(text) { " {text}" } else { "" }
-  "refused {refusal.reason()}{fields} -- {explain(refusal)}"
-}
+pub fn refused(refusal: Refusal) -> Text { "refused {refusal.reason()} {details(refusal)}" }
 
-fn fields_of(refusal: Refusal) -> Text? {
+// Returns the refusal's fields, if it has any, and its explanation.
+fn details(refusal: Refusal) -> Text {
   match refusal {
-    :halted(reason) => "after={reason}"
-    :too_far(near) | :too_close(near) | :shoulder_limit(near) | :elbow_flip(near) => "near={near}"
-    :keep_out(blockage) => locate(blockage)
-    :deadlock(other, blockage, _) | :home_in_use(other, blockage) => blocked_by(other, blockage)
-    :wait_deadlocked(other, blockage, refused_target) =>
-      "{blocked_by(other, blockage)} wants={refused_target}"
-    :occupied(part) | :gripper_full(part) => "part={part}"
-    :covers_base(side) => "arm={side.name}"
-    else => none
-  }
-}
-
-fn explain(refusal: Refusal) -> Text {
-  match refusal {
-    :arm_taken(side) => "the {side.name} arm has another caller"
-    :has_arm(side) => "you already command the {side.name} arm"
-    :no_arm => "take an arm first, with: control left|right"
-    :halted(_) => "an earlier request was refused, so send resume to go on"
-    :too_far(_) => "the arm can't stretch that far"
-    :too_close(_) => "the arm can't fold that close to its base"
-    :shoulder_limit(_) => "the shoulder can't turn that far"
-    :elbow_flip(_) => "the elbow would have to flip, so use move"
-    :busy => "the arm hasn't finished its move"
-    :keep_out(_) => "the arm would enter that zone"
-    :deadlock(other, _, waiting_target) => "the {other.name} arm is in the way, and is itself"
-      + " waiting for this arm so that it can go to {waiting_target}, so move out of its way first"
-    :wait_deadlocked(other, _, refused_target) =>
-      "{explain_deadlock(other, refused_target)}, so cancel and back off"
-    :home_in_use(other, _) =>
-      "this arm's home is in that zone, so the {other.name} arm has to leave it first"
-    :nothing_to_pick => "no part is under the gripper"
-    :no_part => "there's no such part"
-    :name_taken => "another part has that name"
-    :part_held(side) => "the {side.name} arm is holding that part"
-    :off_table => "the part wouldn't be wholly on the table"
-    :occupied(_) => "another part is in the way"
-    :gripper_full(_) => "the gripper already holds a part"
-    :gripper_empty => "the gripper holds no part"
-    :zone_name_taken => "another zone has that name"
-    :no_zone => "there's no such zone"
-    :too_many_zones => "the limit is {max_zones}"
-    :zones_busy(side) => "the zones can't change while the {side.name} arm is waiting"
-    :zone_in_use => "a keep-out zone can't have an arm in it, or a shared zone both"
-    :covers_base(side) => "the {side.name} arm might never be able to leave that zone, so keep it"
-      + " more than {base_clearance} mm from {side.base}"
+    :arm_taken(side) => "-- the {side.name} arm has another caller"
+    :has_arm(side) => "-- you already command the {side.name} arm"
+    :no_arm => "-- take an arm first, with: control left|right"
+    :halted(reason) => "after={reason} -- an earlier request was refused, so send resume to go on"
+    :too_far(point) => "near={point} -- the arm can't stretch that far"
+    :too_close(point) => "near={point} -- the arm can't fold that close to its base"
+    :shoulder_limit(point) => "near={point} -- the shoulder can't turn that far"
+    :elbow_flip(point) => "near={point} -- the elbow would have to flip, so use move"
+    :busy => "-- the arm hasn't finished its move"
+    :keep_out(blockage) => "{locate(blockage)} -- the arm would enter that zone"
+    :deadlock(other, blockage, waiting_target) => "{blocked_by(other, blockage)} -- the"
+      + " {other.name} arm is in the way, and is itself waiting for this arm so that it can go to"
+      + " {waiting_target}, so move out of its way first"
+    :wait_deadlocked(other, blockage, refused_target) => "{blocked_by(other, blockage)}"
+      + " {explain_deadlock(other, refused_target)}, so cancel and back off"
+    :home_in_use(other, blockage) => "{blocked_by(other, blockage)} -- this arm's home is in that"
+      + " zone, so the {other.name} arm has to leave it first"
+    :nothing_to_pick => "-- no part is under the gripper"
+    :no_part => "-- there's no such part"
+    :name_taken => "-- another part has that name"
+    :part_held(side) => "-- the {side.name} arm is holding that part"
+    :off_table => "-- the part wouldn't be wholly on the table"
+    :occupied(part) => "part={part} -- another part is in the way"
+    :gripper_full(part) => "part={part} -- the gripper already holds a part"
+    :gripper_empty => "-- the gripper holds no part"
+    :zone_name_taken => "-- another zone has that name"
+    :no_zone => "-- there's no such zone"
+    :too_many_zones => "-- the limit is {max_zones}"
+    :zones_busy(side) => "-- the zones can't change while the {side.name} arm is waiting"
+    :zone_in_use => "-- a keep-out zone can't have an arm in it, or a shared zone both"
+    :covers_base(side) => "arm={side.name} -- the {side.name} arm might never be able to leave that"
+      + " zone, so keep it more than {base_clearance} mm from {side.base}"
   }
 }
 
@@ -82,8 +67,8 @@ fn blocked_by(other: Side, blockage: Blockage) -> Text {
 }
 
 fn explain_deadlock(other: Side, refused_target: Point) -> Text {
-  "the {other.name} arm is standing in the way, and can't go to {refused_target} until this arm"
-    + " makes room"
+  "wants={refused_target} -- the {other.name} arm is standing in the way, and can't go to"
+    + " {refused_target} until this arm makes room"
 }
 
 pub fn status(cell: Cell, side: Side) -> Text {
@@ -120,8 +105,7 @@ fn explain_wait(cell: Cell, side: Side) -> Text {
       "path -- the {other.name} arm has reserved that space for its move to {goal.target}"
     (some(goal), _, some(_)) =>
       "zone -- the {other.name} arm has reserved that zone for its move to {goal.target}"
-    (none, some(deadlock), _) =>
-      "deadlock wants={deadlock.wants} -- {explain_deadlock(other, deadlock.wants)}"
+    (none, some(deadlock), _) => "deadlock {explain_deadlock(other, deadlock.wants)}"
     (none, none, none) => "arm -- the {other.name} arm is standing in the way{unattended}"
     (none, none, some(_)) => "zone -- the {other.name} arm is standing in that zone{unattended}"
   }
