@@ -17,7 +17,12 @@ pub fn bad_line(bad: BadLine) -> Text {
   }
 }
 
-pub fn refused(refusal: Refusal) -> Text { "refused {refusal.reason()} {details(refusal)}" }
+pub fn refused(refusal: Refusal) -> Text {
+  var reply = Text()
+  reply.reserve(128)  // Most refusals fit, with their newline, so the text needn't grow.
+  reply.add("refused {refusal.reason()} {details(refusal)}")
+  reply
+}
 
 // Returns the refusal's fields, if it has any, and its explanation.
 fn details(refusal: Refusal) -> Text {

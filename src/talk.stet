@@ -132,7 +132,7 @@ pub fn handle_connection(edit connection: listener.Connection) {
       replies.refused(refusal)
     }
 
-    connection.send("{reply}\n")
+    connection.send(reply + "\n")
     if request is :quit { return }
   }
 }
